@@ -1,0 +1,75 @@
+// The rule of priority, which picks one of the names that are eligible for a group.
+import json { Json }
+import ./names { Name, NameId }
+
+// The botanist's choice between two tied names. It holds wherever those two meet, and says nothing
+// about a third.
+pub data Ruling { chosen: NameId, over: NameId }
+pub Ruling is Json
+
+pub type Verdict = no_candidate | tied(List<Name>) | won_by(Name)
+
+// A protected name comes before any that isn't, and otherwise the older one comes first.
+pub fn outranks(name: Name, rival: Name) -> Bool {
+  if is_protected(name) != is_protected(rival) { return is_protected(name) }
+  name.date.is_before(rival.date)
+}
+
+fn is_protected(name: Name) -> Bool { name.standing == :protected }
+
+// The candidates that no other outranks. If there are several, the rule can't choose among them.
+pub fn front_runners(candidates: [Name]) -> List<Name> {
+  candidates.filter(name => not candidates.any(rival => outranks(rival, name)))
+}
+
+pub fn was_chosen(name: Name, over: Name, rulings: [Ruling]) -> Bool {
+  rulings.has(Ruling { chosen: name.id, over: over.id })
+}
+
+pub fn decide(candidates: [Name], rulings: [Ruling]) -> Verdict {
+  claim (result is :no_candidate) == candidates.is_empty()
+
+  // The winner is a candidate. No protected name loses to an unprotected one, and no name loses to
+  // a younger one unless that alone is protected.
+  claim if result is :won_by(winner) {
+    candidates.has(winner) and every rival in candidates {
+      if rival.standing == :protected {
+        winner.standing == :protected and not rival.date.is_before(winner.date)
+      } else {
+        winner.standing == :protected or not rival.date.is_before(winner.date)
+      }
+    }
+  }
+
+  // A tie is never broken by anything but the botanist's ruling.
+  claim if result is :won_by(winner) {
+    every rival in candidates {
+      rival.id == winner.id
+        or was_chosen(winner, rival, rulings)
+        or any other in candidates { outranks(other, rival) }
+    }
+  }
+
+  claim if result is :won_by(winner) {
+    every rival in candidates {
+      if rival.id != winner.id and rival.date == winner.date and rival.standing == winner.standing {
+        rulings.has(Ruling { chosen: winner.id, over: rival.id })
+      }
+    }
+  }
+
+  // The botanist isn't asked when one name outranks all the others.
+  claim if result is :tied(_) {
+    every name in candidates {
+      any rival in candidates { rival != name and not outranks(name, rival) }
+    }
+  }
+
+  if candidates.is_empty() { return :no_candidate }
+  leaders = front_runners(candidates)
+  chosen = leaders.first_where(name => {
+    leaders.all(rival => rival.id == name.id or was_chosen(name, rival, rulings))
+  })
+
+  if chosen is some(winner) { :won_by(winner) } else { :tied(leaders) }
+}
