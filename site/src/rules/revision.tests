@@ -1,0 +1,48 @@
+import ./helpers { citation, named, sheet_id, with_sheets }
+
+test "two specimens can't share a label" {
+  var revision = with_sheets(["Ito 1", "Ito 2"])
+  second = sheet_id(revision, "Ito 2")
+  expect revision.add_specimen(Sheet { label: "ITO 1" }) fails Refusal.label_taken
+  expect revision.correct_specimen(second, Sheet { label: "Ito 1" }) fails Refusal.label_taken
+  revision.correct_specimen(second, Sheet { label: "Ito 2", locality: "Fell End" })
+  expect revision.specimens.map(it => it.sheet.locality) == ["", "Fell End"]
+}
+
+test "a name can't be entered twice, or without its type" {
+  var revision = with_sheets(["Ito 1"])
+  sheet = sheet_id(revision, "Ito 1")
+  revision.add_name(citation("Velmora alba", "1800"), sheet)
+  revision.add_name(citation("Velmora rubra", "1810"), sheet)
+  rubra = named(revision, "Velmora rubra").id
+  expect revision.add_name(citation("velmora ALBA", "1900"), sheet) fails Refusal.name_taken
+  expect revision.correct_name(rubra, citation("Velmora alba", "1810")) fails Refusal.name_taken
+  expect revision.add_name(citation("Velmora nana", "1900"), SpecimenId(99)) fails Refusal.missing
+}
+
+test "a type can't be removed while its name is there" {
+  var revision = with_sheets(["Ito 1"])
+  sheet = sheet_id(revision, "Ito 1")
+  revision.add_name(citation("Velmora alba", "1800"), sheet)
+  expect revision.remove_specimen(sheet) fails Refusal.is_a_type
+  revision.remove_name(named(revision, "Velmora alba").id)
+  revision.remove_specimen(sheet)
+  expect revision.specimens.is_empty()
+}
+
+test "a second ruling on a tie replaces the first, and leaves other ties alone" {
+  var revision = Revision()
+  (a, b, c) = (NameId(1), NameId(2), NameId(3))
+  revision.settle_tie(a, [a, c])
+  revision.settle_tie(a, [a, b])
+  revision.settle_tie(b, [a, b])
+  expect revision.rulings == [Ruling { chosen: a, over: c }, Ruling { chosen: b, over: a }]
+}
+
+test "a file in which a name has lost its type doesn't read" {
+  var revision = with_sheets(["Ito 1"])
+  revision.add_name(citation("Velmora alba", "1800-05"), sheet_id(revision, "Ito 1"))
+  text = json.encode(revision)
+  expect json.try_decode<Revision>(text) == revision
+  expect json.try_decode<Revision>(text.replace(`"type_specimen":1`, `"type_specimen":0`)) is none
+}
