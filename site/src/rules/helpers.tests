@@ -1,8 +1,9 @@
 // Short ways to build a revision in a test, by labels and spellings in place of ids.
 import ./dates
+import ./moves { Load, Move, Target }
 import ./names { Citation, Name, Spelling, Standing }
 import ./revision { Revision }
-import ./specimens { Sheet, SpecimenId }
+import ./specimens { Group, Place, Sheet, SpecimenId }
 
 pub fn citation(spelling: Str, date: Str, standing: Standing = :ordinary) -> Citation {
   Citation {
@@ -26,4 +27,22 @@ pub fn sheet_id(revision: Revision, label: Str) -> SpecimenId {
 pub fn named(revision: Revision, spelling: Str) -> Name {
   revision.names.first_where(name => name.spelling.text() == spelling)
     else panic("there's no such name")
+}
+
+pub fn place_of(revision: Revision, label: Str) -> Place {
+  revision.labeled(label)?.place else panic("that specimen isn't placed")
+}
+
+pub fn species_of(revision: Revision, label: Str) -> Group {
+  :species(place_of(revision, label).species)
+}
+
+pub fn genus_of(revision: Revision, label: Str) -> Group { :genus(place_of(revision, label).genus) }
+
+pub fn sheets(revision: Revision, labels: [Str]) -> Load {
+  :sheets(labels.map(label => sheet_id(revision, label)))
+}
+
+pub fn moved(revision: Revision, load: Load, target: Target) -> Revision {
+  revision.after(Move { load, target }) else panic("that move changes nothing")
 }

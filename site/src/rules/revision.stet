@@ -1,9 +1,10 @@
 // Everything that the botanist has entered and decided. Which name a group bears is never stored:
 // naming.stet works it out from where the type specimens are.
 import json { Json }
+import ./moves { Move }
 import ./names { Citation, Name, NameId }
 import ./priority { Ruling }
-import ./specimens { Sheet, Specimen, SpecimenId }
+import ./specimens { GenusId, Group, Place, Sheet, Specimen, SpecimenId }
 
 pub type Refusal = label_taken | name_taken | is_a_type | missing
 
@@ -28,7 +29,16 @@ pub type Revision {
     every j, b in @specimens { i == j or a.id != b.id }
   }
   claim every name in @names { Int(name.id) < @next_id }
-  claim every specimen in @specimens { Int(specimen.id) < @next_id }
+  claim every specimen in @specimens { specimen.has_ids_below(@next_id) }
+  // No species is in two genera.
+  // allow(slow-guard): A revision has some hundreds of specimens.
+  claim every a in @specimens {
+    every b in @specimens {
+      if a.place is some(here) and b.place is some(there) and here.species == there.species {
+        here.genus == there.genus
+      }
+    }
+  }
 
 pub Revision is Json
 
@@ -52,6 +62,70 @@ pub fn Revision.type_of(self, name: Name) -> read Specimen {
 
 pub fn Revision.names_typified_by(self, id: SpecimenId) -> List<Name> {
   @names.filter(name => name.type_specimen == id)
+}
+
+pub fn Revision.members(self, group: Group) -> List<Specimen> {
+  @specimens.filter(specimen => specimen.is_in(group))
+}
+
+pub fn Revision.unsorted(self) -> List<Specimen> {
+  @specimens.filter(specimen => specimen.place is none)
+}
+
+// Groups are listed in the order that they were made, so that one stays put when its name changes.
+pub fn Revision.species(self) -> List<Place> {
+  places = Set.of(@specimens.filter_map(specimen => specimen.place))
+  places.keys().sorted_by(place => (Int(place.genus), Int(place.species)))
+}
+
+pub fn Revision.species_in(self, genus: GenusId) -> List<Place> {
+  @species().filter(place => place.genus == genus)
+}
+
+pub fn Revision.genera(self) -> List<GenusId> {
+  Set.of(@species().map(place => place.genus)).keys()
+}
+
+pub fn Revision.apply(edit self, move: Move) {
+  // A move touches no name and no ruling, loses no specimen, and shifts only what it carries.
+  claim @names == old @names and @rulings == old @rulings
+  claim @specimens.size == old @specimens.size
+  claim every at, before in old @specimens {
+    @specimens[at].id == before.id
+      and @specimens[at].sheet == before.sheet
+      and (move.load.carries(before) or @specimens[at].place == before.place)
+  }
+
+  // All that it carries arrives, if the group that it's sent to is there.
+  claim if move.target is :into(group) and any member in old @specimens { member.is_in(group) } {
+    every at, before in old @specimens {
+      if move.load.carries(before) { @specimens[at].is_in(group) }
+    }
+  }
+
+  unused_id = @next_id
+  landing = move.target.landing(@specimens, unused_id) else return
+  @next_id += 1
+  @specimens = @specimens.map(specimen => {
+    Specimen { ..specimen, place: move.load.place_after(specimen, landing, unused_id) }
+  })
+}
+
+// The revision as this move would leave it, or none if the same specimens would still be together.
+pub fn Revision.after(self, move: Move) -> Revision? {
+  var moved = copy self
+  moved.apply(move)
+  if moved.grouping() == @grouping() { none } else { moved }
+}
+
+// For each specimen, the first in its species and the first in its genus. That says which are
+// together, whatever ids their groups have.
+fn Revision.grouping(self) -> List<(Int?, Int?)> {
+  @specimens.map(specimen => {
+    first_in_species = @specimens.find_where(other => other.place == specimen.place)
+    first_in_genus = @specimens.find_where(other => other.place?.genus == specimen.place?.genus)
+    if specimen.place is none { (none, none) } else { (first_in_species, first_in_genus) }
+  })
 }
 
 // A new specimen starts out unsorted.

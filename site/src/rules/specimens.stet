@@ -33,3 +33,9 @@ pub fn Specimen.is_in(self, group: Group) -> Bool {
     :species(id) => place.species == id
   }
 }
+
+pub fn Specimen.has_ids_below(self, limit: Int) -> Bool {
+  if Int(@id) >= limit { return false }
+  place = @place else return true
+  Int(place.genus) < limit and Int(place.species) < limit
+}
