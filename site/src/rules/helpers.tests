@@ -46,3 +46,35 @@ pub fn sheets(revision: Revision, labels: [Str]) -> Load {
 pub fn moved(revision: Revision, load: Load, target: Target) -> Revision {
   revision.after(Move { load, target }) else panic("that move changes nothing")
 }
+
+// Puts the whole species of one sheet into the species of another.
+pub fn lumped(revision: Revision, from: Str, into: Str) -> Revision {
+  moved(revision, :whole(species_of(revision, from)), :into(species_of(revision, into)))
+}
+
+// Puts the whole species of one sheet into the genus of another.
+pub fn transferred(revision: Revision, from: Str, into: Str) -> Revision {
+  moved(revision, :whole(species_of(revision, from)), :into(genus_of(revision, into)))
+}
+
+// Puts one sheet into the species of another.
+pub fn joined(revision: Revision, label: Str, into: Str) -> Revision {
+  moved(revision, sheets(revision, [label]), :into(species_of(revision, into)))
+}
+
+// Makes a new species of these sheets, in the genus of the first.
+pub fn split(revision: Revision, labels: [Str]) -> Revision {
+  moved(revision, sheets(revision, labels), :into(genus_of(revision, labels[0])))
+}
+
+pub fn marked(take revision: Revision, spelling: Str, standing: Standing) -> Revision {
+  name = named(revision, spelling)
+  revision.correct_name(name.id, Citation {
+    spelling: name.spelling,
+    author: name.author,
+    date: name.date,
+    standing,
+  })
+
+  revision
+}

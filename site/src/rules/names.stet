@@ -39,6 +39,11 @@ pub fn Name.is_genus(self) -> Bool { @spelling.epithet is none }
 // The author and the date, as in "Ashby, 1798".
 pub fn Name.credit(self) -> Text { "{@author}, {@date.as_cited()}" }
 
+// Who first published the epithet, which is Dray in both "Dray" and "(Dray) Merrow".
+pub fn Name.first_author(self) -> Str {
+  if @author.strip_prefix("(") is some(rest) { rest.cut(')').0 } else { @author }
+}
+
 pub fn Spelling.text(self) -> Text {
   if @epithet is some(epithet) { "{@genus} {epithet}" } else { @genus }
 }

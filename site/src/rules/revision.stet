@@ -68,6 +68,13 @@ pub fn Revision.members(self, group: Group) -> List<Specimen> {
   @specimens.filter(specimen => specimen.is_in(group))
 }
 
+// The genus that a species is in.
+pub fn Revision.parent(self, group: Group) -> Group? {
+  if group is :genus(_) { return none }
+  member = try @specimens.first_where(specimen => specimen.is_in(group))
+  :genus((try member.place).genus)
+}
+
 pub fn Revision.unsorted(self) -> List<Specimen> {
   @specimens.filter(specimen => specimen.place is none)
 }

@@ -1,0 +1,147 @@
+// What each group is called, worked out afresh from the types that it holds.
+import ./names { Name, Spelling }
+import ./priority
+import ./revision { Revision }
+import ./specimens { Group }
+
+// A group's name. A species takes the epithet of `winner` and the name of the genus that it's in.
+// `entered` is the name that's spelled that way, and is none for a new pairing.
+pub data Accepted { spelling: Spelling, winner: Name, entered: Name? }
+
+pub type Outcome = no_type | none_eligible | tied(List<Name>) | needs_genus(Name) | named(Accepted)
+
+// Why a name can't be used. An epithet is taken if pairing it with the genus would spell a name
+// that has another type, or one that's rejected.
+pub type Bar = rejected | epithet_taken(by: Name)
+
+pub spec fn holds_type(revision: Revision, group: Group, name: Name) -> Bool {
+  name.is_genus() == (group is :genus(_)) and any specimen in revision.specimens {
+    specimen.id == name.type_specimen and specimen.is_in(group)
+  }
+}
+
+// The names of this group's rank whose types are in it.
+pub fn names_in(revision: Revision, group: Group) -> List<Name> {
+  claim every name in result {
+    revision.names.has(name) and holds_type(revision, group, name)
+  }
+
+  claim every name in revision.names {
+    if holds_type(revision, group, name) { result.has(name) }
+  }
+
+  members = revision.members(group)
+  revision.names.filter(name => {
+    name.is_genus() == (group is :genus(_))
+      and members.any(member => member.id == name.type_specimen)
+  })
+}
+
+// `genus` is the name that an epithet would be paired with, if there's one yet.
+pub fn bar(revision: Revision, name: Name, genus: Name?) -> Bar? {
+  if name.standing == :rejected { return :rejected }
+  pairing = Spelling { ..name.spelling, genus: (try genus).spelling.genus }
+  obstacle = try revision.names.first_where(other => {
+    other.spelling == pairing
+      and (other.type_specimen != name.type_specimen or other.standing == :rejected)
+  })
+
+  :epithet_taken(obstacle)
+}
+
+pub fn eligible(revision: Revision, group: Group, genus: Name?) -> List<Name> {
+  names_in(revision, group).filter(name => bar(revision, name, genus) is none)
+}
+
+// The accepted name of the genus above this group.
+pub fn genus_above(revision: Revision, group: Group) -> Name? {
+  claim if result is some(name) {
+    revision.parent(group) is some(genus) and holds_type(revision, genus, name)
+  }
+
+  candidates = eligible(revision, try revision.parent(group), none)
+  if priority.decide(candidates, revision.rulings) is :won_by(name) { name } else { none }
+}
+
+pub fn outcome(revision: Revision, group: Group) -> Outcome {
+  // A group with no type is unnamed, and one that has a type is never said to have none.
+  claim (result is :no_type)
+    == every name in revision.names { not holds_type(revision, group, name) }
+
+  // A group's name comes from a type that it holds, and is never a rejected one.
+  claim if result.winner() is some(winner) {
+    revision.names.has(winner)
+      and holds_type(revision, group, winner)
+      and winner.standing != :rejected
+  }
+
+  claim if result is :named(accepted) {
+    accepted.spelling.epithet == accepted.winner.spelling.epithet
+      and accepted.spelling.genus
+        == (genus_above(revision, group) else accepted.winner).spelling.genus
+  }
+
+  // Not even a new pairing can spell a name whose type is somewhere else, or a rejected one.
+  claim if result is :named(accepted) {
+    every name in revision.names {
+      if name.spelling == accepted.spelling {
+        holds_type(revision, group, name) and name.standing != :rejected
+      }
+    }
+  }
+
+  // Any eligible name leads to a winner or a tie. It never outranks the winner, and it only loses
+  // to one of its own date and standing by the botanist's ruling.
+  claim every name in revision.names {
+    if holds_type(revision, group, name)
+        and bar(revision, name, genus_above(revision, group)) is none {
+      if result.winner() is some(winner) {
+        not priority.outranks(name, winner)
+          and if name.id != winner.id
+              and name.date == winner.date
+              and name.standing == winner.standing {
+                priority.was_chosen(winner, name, revision.rulings)
+              }
+      } else {
+        result is :tied(_)
+      }
+    }
+  }
+
+  if names_in(revision, group).is_empty() { return :no_type }
+  genus = genus_above(revision, group)
+  match priority.decide(eligible(revision, group, genus), revision.rulings) {
+    :no_candidate => :none_eligible
+    :tied(rivals) => :tied(rivals)
+    :won_by(winner) if genus is some(above) => :named(pair(revision, above, winner))
+    :won_by(winner) if winner.is_genus() => :named(pair(revision, winner, winner))
+    :won_by(winner) => :needs_genus(winner)
+  }
+}
+
+fn pair(revision: Revision, genus: Name, winner: Name) -> Accepted {
+  spelling = Spelling { ..winner.spelling, genus: genus.spelling.genus }
+  Accepted {
+    spelling,
+    winner,
+    entered: revision.names.first_where(name => name.spelling == spelling),
+  }
+}
+
+// The name that the rule picked, even if its genus has no name for it to be paired with.
+pub fn Outcome.winner(self) -> Name? {
+  match self {
+    :named(accepted) => accepted.winner
+    :needs_genus(winner) => winner
+    :no_type | :none_eligible | :tied(_) => none
+  }
+}
+
+pub fn Outcome.spelling(self) -> Spelling? {
+  if self is :named(accepted) { accepted.spelling } else { none }
+}
+
+// What follows the name. A new pairing keeps the epithet's first author, in parentheses.
+pub fn Accepted.credit(self) -> Text {
+  if @entered is some(name) { name.credit() } else { "({@winner.first_author()}) comb. nov." }
+}
