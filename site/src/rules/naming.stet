@@ -8,7 +8,13 @@ import ./specimens { Group }
 // `entered` is the name that's spelled that way, and is none for a new pairing.
 pub data Accepted { spelling: Spelling, winner: Name, entered: Name? }
 
-pub type Outcome = no_type | none_eligible | tied(List<Name>) | needs_genus(Name) | named(Accepted)
+pub type Outcome =
+  | no_type
+  | none_eligible
+  | tied(List<Name>)
+  | needs_genus(winner: Name)
+  | contested(winner: Name, rival: Name)  // Another species would get the same new pairing.
+  | named(Accepted)
 
 // Why a name can't be used. An epithet is taken if pairing it with the genus would spell a name
 // that has another type, or one that's rejected.
@@ -56,7 +62,9 @@ pub fn eligible(revision: Revision, group: Group, genus: Name?) -> List<Name> {
 // The accepted name of the genus above this group.
 pub fn genus_above(revision: Revision, group: Group) -> Name? {
   claim if result is some(name) {
-    revision.parent(group) is some(genus) and holds_type(revision, genus, name)
+    revision.names.has(name)
+      and revision.parent(group) is some(genus)
+      and holds_type(revision, genus, name)
   }
 
   candidates = eligible(revision, try revision.parent(group), none)
@@ -108,15 +116,69 @@ pub fn outcome(revision: Revision, group: Group) -> Outcome {
     }
   }
 
+  // A species is only named once its genus is, and if no other there has won the same epithet.
+  claim if result is :named(accepted) and group is :species(_) {
+    genus_above(revision, group) is not none
+      and verdict(revision, group) == :won_by(accepted.winner)
+      and namesake(revision, group, accepted.winner) is none
+  }
+
   if names_in(revision, group).is_empty() { return :no_type }
-  genus = genus_above(revision, group)
-  match priority.decide(eligible(revision, group, genus), revision.rulings) {
+  match verdict(revision, group) {
     :no_candidate => :none_eligible
     :tied(rivals) => :tied(rivals)
-    :won_by(winner) if genus is some(above) => :named(pair(revision, above, winner))
     :won_by(winner) if winner.is_genus() => :named(pair(revision, winner, winner))
-    :won_by(winner) => :needs_genus(winner)
+    :won_by(winner) => {
+      genus = genus_above(revision, group) else return :needs_genus(winner)
+      if namesake(revision, group, winner) is some(rival) { return :contested(winner, rival) }
+      :named(pair(revision, genus, winner))
+    }
   }
+}
+
+pub proof fn no_two_groups_share_a_name(revision: Revision, one: Group, other: Group) {
+  claim if outcome(revision, one) is :named(a) and outcome(revision, other) is :named(b) {
+    one == other or a.spelling != b.spelling
+  }
+
+  :named(a) = outcome(revision, one) else return
+  :named(b) = outcome(revision, other) else return
+  if a.spelling != b.spelling { return }
+  prove home(revision, a.winner) == one and home(revision, b.winner) == other
+  if a.winner.is_genus() {
+    prove a.winner == b.winner
+    return
+  }
+
+  // The two species are in one genus, so each would have been the other's namesake.
+  prove genus_above(revision, one) is not none and genus_above(revision, other) is not none
+  prove genus_above(revision, one) == genus_above(revision, other)
+  prove revision.parent(one) == revision.parent(other)
+  prove verdict(revision, other) == :won_by(b.winner)
+  prove namesake(revision, one, a.winner) is none
+}
+
+fn verdict(revision: Revision, group: Group) -> priority.Verdict {
+  priority.decide(eligible(revision, group, genus_above(revision, group)), revision.rulings)
+}
+
+// A name with the same epithet that has won another species of the same genus.
+fn namesake(revision: Revision, group: Group, winner: Name) -> Name? {
+  revision.names.first_where(rival => {
+    rival.spelling.epithet == winner.spelling.epithet
+      and home(revision, rival) is some(other)
+      and other != group
+      and revision.parent(other) == revision.parent(group)
+      and verdict(revision, other) == :won_by(rival)
+  })
+}
+
+// The group of a name's own rank that holds its type, unless that's unsorted.
+pub fn home(revision: Revision, name: Name) -> Group? {
+  claim every group: Group { (result == group) == holds_type(revision, group, name) }
+
+  place = try revision.specimen(name.type_specimen)?.place
+  if name.is_genus() { :genus(place.genus) } else { :species(place.species) }
 }
 
 fn pair(revision: Revision, genus: Name, winner: Name) -> Accepted {
@@ -128,11 +190,11 @@ fn pair(revision: Revision, genus: Name, winner: Name) -> Accepted {
   }
 }
 
-// The name that the rule picked, even if its genus has no name for it to be paired with.
+// The name that the rule picked, even if it can't be paired with the genus yet.
 pub fn Outcome.winner(self) -> Name? {
   match self {
     :named(accepted) => accepted.winner
-    :needs_genus(winner) => winner
+    :needs_genus(winner) | :contested(winner, _) => winner
     :no_type | :none_eligible | :tied(_) => none
   }
 }

@@ -9,6 +9,7 @@ fn describe(result: Outcome) -> Text {
     :named(accepted) => "{accepted.spelling.text()} {accepted.credit()}"
     :needs_genus(winner) => "no genus for {winner.spelling.text()}"
     :tied(rivals) => rivals.map(name => name.spelling.text()).join(" or ")
+    :contested(_, rival) => "contested by {rival.spelling.text()}"
     :none_eligible => "none eligible"
     :no_type => "no type"
   }
@@ -81,4 +82,16 @@ test "a ruling settles a tie, and still holds when the two names meet again" {
   it = split(it, ["Lund 204"])
   expect species(it, "Lund 204") == "Velmora serrata Lund, 1843"
   expect species(joined(it, "Pardoe 51", "Lund 204"), "Lund 204") == "Velmora dentata Pardoe, 1843"
+}
+
+test "two species that would get the same new pairing both wait, until it's entered for one" {
+  var it = split(lanternworts(), ["Ito 145"])
+  it.add_name(citation("Brumella elegans", "1950"), sheet_id(it, "Ito 145"))
+  expect species(it, "Ito 145") == "Velmora elegans (Ashby) comb. nov."
+  it = transferred(it, "Varga 19", "Ashby 12")
+  expect species(it, "Ito 145") == "contested by Quillaria elegans"
+  expect species(it, "Varga 19") == "contested by Brumella elegans"
+  it.add_name(citation("Velmora elegans", "2027"), sheet_id(it, "Ito 145"))
+  expect species(it, "Ito 145") == "Velmora elegans Ashby, 2027"
+  expect species(it, "Varga 19") == "Velmora obscura (Pardoe) comb. nov."
 }
