@@ -36,6 +36,13 @@ pub fn Name.new(id: NameId, type_specimen: SpecimenId, take citation: Citation) 
 
 pub fn Name.is_genus(self) -> Bool { @spelling.epithet is none }
 
+// Whether the two are one epithet with one type, published in two genera.
+pub fn Name.is_pairing_of(self, other: Name) -> Bool {
+  not @is_genus()
+    and @type_specimen == other.type_specimen
+    and @spelling.epithet == other.spelling.epithet
+}
+
 // The author and the date, as in "Ashby, 1798".
 pub fn Name.credit(self) -> Text { "{@author}, {@date.as_cited()}" }
 

@@ -207,3 +207,11 @@ pub fn Outcome.spelling(self) -> Spelling? {
 pub fn Accepted.credit(self) -> Text {
   if @entered is some(name) { name.credit() } else { "({@winner.first_author()}) comb. nov." }
 }
+
+pub fn Bar.note(self) -> Text {
+  match self {
+    :rejected => "rejected"
+    :epithet_taken(by) if by.standing == :rejected => "{by.spelling.text()} is rejected"
+    :epithet_taken(by) => "{by.spelling.text()} is taken"
+  }
+}
