@@ -46,6 +46,10 @@ pub fn Name.is_pairing_of(self, other: Name) -> Bool {
 // The author and the date, as in "Ashby, 1798".
 pub fn Name.credit(self) -> Text { "{@author}, {@date.as_cited()}" }
 
+pub fn Name.cited(self) -> Text {
+  "{@spelling.text()} {@credit()}{if @standing == :protected { " (protected)" } else { "" }}"
+}
+
 // Who first published the epithet, which is Dray in both "Dray" and "(Dray) Merrow".
 pub fn Name.first_author(self) -> Str {
   if @author.strip_prefix("(") is some(rest) { rest.cut(')').0 } else { @author }

@@ -39,3 +39,7 @@ pub fn Specimen.has_ids_below(self, limit: Int) -> Bool {
   place = @place else return true
   Int(place.genus) < limit and Int(place.species) < limit
 }
+
+pub fn Group.rank(self) -> Str {
+  if self is :genus(_) { "genus" } else { "species" }
+}
