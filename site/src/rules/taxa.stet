@@ -38,3 +38,15 @@ pub fn Taxon.title(self) -> Text {
   state = if @outcome is :tied(_) | :contested(_, _) { "Undecided" } else { "Unnamed" }
   "{state} {@group.rank()} ({@members.first()?.sheet.label else "empty"})"
 }
+
+pub fn Taxon.why_nameless(self) -> Text? {
+  match @outcome {
+    :named(_) => none
+    :no_type => "No {@group.rank()} name has its type here, and a name can't be borrowed."
+    :none_eligible => "None of the names whose types are here is eligible."
+    :tied(_) => "The dates are tied, so the choice is yours."
+    :needs_genus(winner) =>
+      "It will take the epithet of {winner.spelling.text()} once its genus has a name."
+    :contested(winner, rival) => "{winner.spelling.text()} and {rival.spelling.text()} would give two species the same name. Enter that name for one of them, or reject one of the two."
+  }
+}

@@ -1,0 +1,19 @@
+.app {
+  display: grid;
+  grid-template: auto minmax(0, 1fr) / minmax(0, 1fr);
+  height: 100dvh;
+  background: var(--table);
+}
+
+.masthead {
+  display: flex;
+  align-items: center;
+  gap: 16px;
+  padding: 8px 16px;
+  border-bottom: 1px solid var(--border);
+  background: var(--background);
+}
+
+.masthead h1 { margin: 0; font-size: 22px; letter-spacing: 0; white-space: nowrap }
+.masthead h1 i { color: light-dark(var(--type-red), #e8887f) }
+.masthead p { margin: 0; color: var(--muted-foreground) }

@@ -1,0 +1,39 @@
+// Specimens, drawn as herbarium sheets. A type wears its names, so they're seen to travel with it.
+import ./desk
+import ./plant { Plant }
+import ./rules/names { Name }
+import ./rules/specimens { Specimen }
+
+pub view Sheets(specimens: [Specimen]) {
+  <ul class="sheets">
+    for specimen in specimens { <li><SheetButton specimen={specimen}/></li> }
+  </ul>
+}
+
+view SheetButton(specimen: Specimen) {
+  <div><SheetFace specimen={specimen}/></div>
+}
+
+pub view SheetFace(specimen: Specimen) {
+  live tags = tags_for(desk.revision.names_typified_by(specimen.id))
+
+  <span class="specimen" class.is-type={not @tags.is_empty()}>
+    <Plant seed={Int(specimen.id)} leaf={specimen.sheet.leaf} flower={specimen.sheet.flower}/>
+    <span class="collector">{specimen.sheet.label}</span>
+    for name in @tags {
+      <span class="tag" class.of-genus={name.is_genus()}>
+        {name.spelling.epithet else name.spelling.genus}
+      </span>
+    }
+  </span>
+}
+
+// An epithet gets one tag, however many genera it has been published in.
+fn tags_for(names: [Name]) -> List<Name> {
+  var tags = List<Name>()
+  for name in names.sorted_by(it => it.is_genus()) {
+    if not tags.any(tag => tag.is_pairing_of(name)) { tags.push(name) }
+  }
+
+  tags
+}
