@@ -1,0 +1,79 @@
+// Says in words what a decision does to the names.
+import ./moves { Load, Move }
+import ./names { Name, Spelling }
+import ./revision { Revision }
+import ./specimens { Group }
+import ./status { Status, status }
+import ./taxa
+
+// Each is drawn as one sentence, in which the names are in italics.
+pub data Effect { subject: Spelling? = none, words: Text, object: Spelling? = none }
+
+// What's different in `after`. A synonym that only changes its accepted name matters least, so
+// those come last.
+pub fn between(before: Revision, after: Revision) -> List<Effect> {
+  var major = List<Effect>(), minor = List<Effect>()
+  for name in after.names {
+    was = before.name(name.id).map(earlier => status(before, earlier))
+    now = status(after, name)
+    if was is some(earlier) and is_same_fate(earlier, now) { continue }
+    is_minor = was is some(:synonym(_, _)) and now is :synonym(_, why) and why != :gives_epithet
+    if is_minor {
+      minor.push(on_name(after, name, now))
+    } else {
+      major.push(on_name(after, name, now))
+    }
+  }
+
+  major + newly_typeless(before, after) + minor
+}
+
+fn is_same_fate(was: Status, now: Status) -> Bool {
+  if was is :synonym(one, _) and now is :synonym(other, _) { one == other } else { was == now }
+}
+
+fn on_name(revision: Revision, name: Name, now: Status) -> Effect {
+  subject = name.spelling
+  match now {
+    :accepted => Effect { subject, words: "is accepted" }
+    :synonym(of, :gives_epithet) if not revision.names.any(it => it.spelling == of) => {
+      Effect { subject, words: "gives the new pairing", object: of }
+    }
+    :synonym(of, _) => Effect { subject, words: "becomes a synonym of", object: of }
+    :unplaced(why) => Effect { subject, words: "is unplaced: {why.note}" }
+  }
+}
+
+fn newly_typeless(before: Revision, after: Revision) -> List<Effect> {
+  known = taxa.all(before).filter(it => it.outcome is :no_type).map(it => it.group)
+  taxa.all(after)
+    .filter(it => it.outcome is :no_type and not known.has(it.group))
+    .map(it => Effect {
+      words: "A {it.group.rank()} of {it.members.size.with_noun("sheet", "sheets")} has no type, so it's unnamed",
+    })
+}
+
+// The move as an instruction, such as "Lump Velmora serrata with Velmora dentata".
+pub fn describe(revision: Revision, move: Move) -> Text {
+  load = load_title(revision, move.load)
+  match (move.load, move.target) {
+    (_, :unsorted) => "Move {load} to Unsorted"
+    (_, :new_genus) => "Make a new genus of {load}"
+    (:sheets(_), :into(group)) if group is :genus(_) =>
+      "Make a new species of {load} in {title(revision, group)}"
+    (:sheets(_), :into(group)) => "Move {load} to {title(revision, group)}"
+    (:whole(:species(_)), :into(group)) if group is :genus(_) =>
+      "Transfer {load} to {title(revision, group)}"
+    (:whole(_), :into(group)) => "Lump {load} with {title(revision, group)}"
+  }
+}
+
+pub fn load_title(revision: Revision, load: Load) -> Text {
+  match load {
+    :whole(group) => title(revision, group)
+    :sheets([only]) if revision.specimen(only) is some(specimen) => specimen.sheet.label
+    :sheets(ids) => ids.size.with_noun("sheet", "sheets")
+  }
+}
+
+fn title(revision: Revision, group: Group) -> Text { taxa.taxon(revision, group).title() }

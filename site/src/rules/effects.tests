@@ -1,0 +1,42 @@
+import ./example { lanternworts }
+import ./helpers { genus_of, joined, lumped, sheets, species_of, split, transferred }
+
+fn told(after: Revision) -> List<Text> {
+  between(lanternworts(), after)
+    .map(it => "{it.subject?.text() else ""} {it.words} {it.object?.text() else ""}".trim())
+}
+
+expect told(joined(lanternworts(), "Ito 145", "Dray 3")) == []
+
+test "a split tells of the name that comes back, or of the species that's left with none" {
+  expect told(split(lanternworts(), ["Ashby 12"])) == ["Velmora flavida is accepted"]
+  expect told(split(lanternworts(), ["Pardoe 51"]))
+    == ["A species of 2 sheets has no type, so it's unnamed"]
+}
+
+test "a lump tells first of the accepted name that sinks" {
+  expect told(lumped(lanternworts(), "Ashby 12", "Varga 19"))[..2] == [
+    "Quillaria becomes a synonym of Velmora",
+    "Velmora aurea becomes a synonym of Velmora elegans",
+  ]
+}
+
+test "a transfer tells a new pairing from a published one" {
+  expect told(transferred(lanternworts(), "Varga 19", "Ashby 12")) == [
+    "Quillaria elegans gives the new pairing Velmora elegans",
+    "Quillaria obscura becomes a synonym of Velmora elegans",
+  ]
+  told_of_rosea = told(transferred(lanternworts(), "Dray 3", "Ashby 12"))
+  expect told_of_rosea.has("Quillaria rosea becomes a synonym of Velmora rosea")
+}
+
+test "a move is described by what it carries and where it goes" {
+  it = lanternworts()
+  (serrata, quillaria) = (species_of(it, "Lund 204"), genus_of(it, "Dray 3"))
+  expect describe(it, Move { load: sheets(it, ["Ito 88"]), target: :into(serrata) })
+    == "Move Ito 88 to Velmora serrata"
+  expect describe(it, Move { load: sheets(it, ["Ito 88", "Ito 145"]), target: :into(quillaria) })
+    == "Make a new species of 2 sheets in Quillaria"
+  expect describe(it, Move { load: :whole(serrata), target: :into(quillaria) })
+    == "Transfer Velmora serrata to Quillaria"
+}
