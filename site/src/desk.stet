@@ -1,10 +1,67 @@
-// The revision that's open, which is saved in the browser.
+// The revision that's open, which is saved in the browser. Every change to it goes through
+// `change`, so each can be undone and is reported.
 import storage
+import extra/undo { History }
+import ./rules/effects { Effect }
 import ./rules/example
+import ./rules/moves { Move }
+import ./rules/revision { Revision }
+import ./rules/specimens { SpecimenId }
 import ./rules/taxa
 
-live saved = storage.slot("revision", example.lanternworts(), area: :unsent)
+// The latest decision, and what came of it.
+pub data News { decision: Text, effects: List<Effect> }
+
+pub var news: News? = none
+pub var selection: List<SpecimenId> = []
+var history = History<Revision>.new(max_steps: 200)
+
+live saved =
+  storage.slot("revision", example.lanternworts(), area: :unsent, on.outside_change: forget_past())
 
 pub live revision = @saved.value
 pub live genera = taxa.genera(@revision)
 pub live species = taxa.species(@revision)
+pub live can_undo = @history.can_undo()
+pub live can_redo = @history.can_redo()
+
+pub fn change<E>(decision: Str, make_change: fn(edit Revision) fails E) fails E {
+  // Another tab may have saved something that this one hasn't yet heard of.
+  @saved.read_again()
+  var next = copy @revision
+  @history.change(edit next, make_change)
+  if next != @revision { show(decision, next) }
+}
+
+pub fn make(move: Move) {
+  change(effects.describe(@revision, move), it => if it.after(move) is some(moved) { it = moved })
+}
+
+pub fn undo() {
+  var earlier = copy @revision
+  if @history.undo(edit earlier) { show("Undo", earlier) }
+}
+
+pub fn redo() {
+  var later = copy @revision
+  if @history.redo(edit later) { show("Redo", later) }
+}
+
+fn show(decision: Str, next: Revision) {
+  @news = News { decision, effects: effects.between(@revision, next) }
+  @selection = []
+  @saved.set(next)
+}
+
+// Undoing past another tab's change would erase it.
+fn forget_past() {
+  @history.clear()
+  @news = none
+  @selection = []
+}
+
+pub fn toggle_selected(id: SpecimenId) {
+  if @selection.has(id) { @selection.retain(other => other != id) } else { @selection.push(id) }
+}
+
+pub fn clear_selection() { @selection = [] }

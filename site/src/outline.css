@@ -1,9 +1,11 @@
 .outline {
   display: grid;
   grid-template-columns: auto minmax(0, 1fr);
+  align-content: start;
   align-items: start;
   gap: 16px;
   padding: 16px;
+  overflow-y: auto;
 }
 
 .genera {

@@ -1,5 +1,6 @@
 // The classification: genera, the species in them, and the sheets in those.
 import ./desk
+import ./move_menus { GroupMenu }
 import ./name_text { Cited, Title }
 import ./rules/naming
 import ./rules/status { status }
@@ -29,6 +30,7 @@ view Genus(genus: Taxon) {
   <section class="genus">
     <header>
       <h2><Title taxon={genus}/></h2>
+      <GroupMenu taxon={genus}/>
     </header>
     <Names taxon={genus}/>
     for species in desk.species if species.is_within(genus.group) { <Species species={species}/> }
@@ -39,6 +41,7 @@ view Species(species: Taxon) {
   <article class="species" class.is-nameless={not species.is_named()}>
     <header>
       <h3><Title taxon={species}/></h3>
+      <GroupMenu taxon={species}/>
     </header>
     <Names taxon={species}/>
     <Sheets specimens={species.members}/>

@@ -11,7 +11,24 @@ pub view Sheets(specimens: [Specimen]) {
 }
 
 view SheetButton(specimen: Specimen) {
-  <div><SheetFace specimen={specimen}/></div>
+  <button
+    class="plain"
+    aria-label={specimen.sheet.label}
+    aria-pressed={desk.selection.has(specimen.id)}
+    data-tip={description(specimen)}
+    on.click={desk.toggle_selected(specimen.id)}
+  >
+    <SheetFace specimen={specimen}/>
+  </button>
+}
+
+fn description(specimen: Specimen) -> Text {
+  sheet = specimen.sheet
+  var text = "Leaves {sheet.leaf.name}, flowers {sheet.flower.name}."
+  if sheet.locality != "" { text += " From {sheet.locality}." }
+  if sheet.folder != "" { text += " Filed under {sheet.folder}." }
+  for name in desk.revision.names_typified_by(specimen.id) { text += " Type of {name.cited()}." }
+  text
 }
 
 pub view SheetFace(specimen: Specimen) {

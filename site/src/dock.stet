@@ -1,0 +1,44 @@
+// The strip under the outline, which has what can be done with the selection, or else what the
+// latest decision did.
+import ./desk
+import ./move_menus { SelectionMenu }
+import ./rules/effects { Effect }
+
+pub view Dock() {
+  <div class="dock">
+    if not desk.selection.is_empty() { <Selection/> }
+    <div class="news" role="status" hidden={not desk.selection.is_empty()}>
+      if desk.news is some(news) {
+        <strong>{news.decision}</strong>
+        <Effects effects={news.effects}/>
+      } else {
+        <strong>"Drag a sheet, a species or a genus onto another group."</strong>
+        <p>
+          "A sheet with a red tag is a type, and carries that name with it. The oldest name in a group wins."
+        </p>
+      }
+    </div>
+  </div>
+}
+
+view Selection() {
+  <div class="selection row">
+    <strong>"{effects.load_title(desk.revision, :sheets(desk.selection))} selected"</strong>
+    <SelectionMenu/>
+    <button class="ghost small end" on.click={desk.clear_selection()}>"Deselect"</button>
+  </div>
+}
+
+pub view Effects(effects: [Effect]) {
+  <ul class="effects">
+    for at, effect in effects key at {
+      <li>
+        if effect.subject is some(name) { <i>{name.text()}</i> " " }
+        {effect.words}
+        if effect.object is some(name) { " " <i>{name.text()}</i> }
+        "."
+      </li>
+    }
+    if effects.is_empty() { <li>"No name changes."</li> }
+  </ul>
+}

@@ -1,0 +1,53 @@
+// Every move that a drag can make, as menus for a keyboard or a small screen.
+import icons { Icon }
+import widgets/menus { Menu, MenuItem, Submenu }
+import ./desk
+import ./rules/moves { Load, Move, Target }
+import ./rules/taxa { Taxon }
+
+pub view GroupMenu(taxon: Taxon) {
+  load = Load.whole(taxon.group)
+
+  <Menu class="ghost icon small" aria-label="Actions for {taxon.title()}">
+    view label() { <Icon name={icons.ellipsis}/> }
+    if taxon.group is :genus(_) {
+      <Destinations words="Lump with" load={load} taxa={desk.genera}/>
+    } else {
+      <Destinations words="Lump with" load={load} taxa={desk.species}/>
+      <Destinations words="Transfer to" load={load} taxa={desk.genera}/>
+      <MoveItem load={load} target={:new_genus}>"Make a new genus"</MoveItem>
+    }
+    <MoveItem load={load} target={:unsorted}>"Move to Unsorted"</MoveItem>
+  </Menu>
+}
+
+pub view SelectionMenu() {
+  load = Load.sheets(desk.selection)
+
+  <Menu class="primary small">
+    view label() { "Move" <Icon name={icons.chevron_up}/> }
+    <Destinations words="Into a species" load={load} taxa={desk.species}/>
+    <Destinations words="As a new species of" load={load} taxa={desk.genera}/>
+    <MoveItem load={load} target={:new_genus}>"As a new genus"</MoveItem>
+    <MoveItem load={load} target={:unsorted}>"To Unsorted"</MoveItem>
+  </Menu>
+}
+
+view Destinations(words: Str, load: Load, taxa: [Taxon]) {
+  <Submenu disabled={taxa.is_empty()}>
+    view label() { {words} }
+    for taxon in taxa {
+      <MoveItem load={load} target={:into(taxon.group)}>
+        if taxon.is_named() { <i>{taxon.title()}</i> } else { {taxon.title()} }
+      </MoveItem>
+    }
+  </Submenu>
+}
+
+view MoveItem(load: Load, target: Target, children: view()) {
+  live move = Move { load, target }
+
+  <MenuItem disabled={desk.revision.after(@move) is none} on.click={desk.make(@move)}>
+    children()
+  </MenuItem>
+}
