@@ -1,6 +1,7 @@
 // A bench for revising a plant group, which shows what each decision does to its names.
 import widgets/tooltips
 import ./dock { Dock }
+import ./ghost { Ghost }
 import ./outline { Outline }
 import ./toolbar { Toolbar }
 
@@ -12,6 +13,7 @@ view Page() {
       <Toolbar/>
     </header>
     <main><Bench/></main>
+    <Ghost/>
     <tooltips.Tooltips/>
   </div>
 }

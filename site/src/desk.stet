@@ -64,4 +64,9 @@ pub fn toggle_selected(id: SpecimenId) {
   if @selection.has(id) { @selection.retain(other => other != id) } else { @selection.push(id) }
 }
 
+// Dragging one selected sheet brings the others along.
+pub fn picked_up_with(id: SpecimenId) -> List<SpecimenId> {
+  if @selection.has(id) { @selection } else { [id] }
+}
+
 pub fn clear_selection() { @selection = [] }

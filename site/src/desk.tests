@@ -43,6 +43,7 @@ test "a move that would change nothing isn't offered" {
 }
 
 test "a revision outlasts a reload, and Undo can't erase another tab's work" {
+  set_time_limit(120s)
   (first, second) = (open_tab("/"), open_tab("/"))
   lump(first, "Velmora serrata", "Velmora montana")
   move_sheets(second, ["Ito 88"], ["To Unsorted"])

@@ -24,6 +24,7 @@
   color: var(--paper-ink);
   box-shadow: 0 1px 2px #0003;
   text-align: center;
+  user-select: none;
   overflow-wrap: anywhere;
 }
 

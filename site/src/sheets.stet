@@ -1,5 +1,6 @@
 // Specimens, drawn as herbarium sheets. A type wears its names, so they're seen to travel with it.
 import ./desk
+import ./hand
 import ./plant { Plant }
 import ./rules/names { Name }
 import ./rules/specimens { Specimen }
@@ -16,6 +17,7 @@ view SheetButton(specimen: Specimen) {
     aria-label={specimen.sheet.label}
     aria-pressed={desk.selection.has(specimen.id)}
     data-tip={description(specimen)}
+    on.pointerdown={hand.press(:sheets(desk.picked_up_with(specimen.id)), event)}
     on.click={desk.toggle_selected(specimen.id)}
   >
     <SheetFace specimen={specimen}/>
