@@ -5,6 +5,7 @@ import extra/undo { History }
 import ./rules/effects { Effect }
 import ./rules/example
 import ./rules/moves { Move }
+import ./rules/names { Name }
 import ./rules/revision { Revision }
 import ./rules/specimens { SpecimenId }
 import ./rules/taxa
@@ -35,6 +36,17 @@ pub fn change<E>(decision: Str, make_change: fn(edit Revision) fails E) fails E 
 
 pub fn make(move: Move) {
   change(effects.describe(@revision, move), it => if it.after(move) is some(moved) { it = moved })
+}
+
+pub fn settle_tie(chosen: Name, tied: [Name]) {
+  change(
+    "Choose {chosen.spelling.text()}",
+    it => it.settle_tie(chosen.id, tied.map(name => name.id)),
+  )
+}
+
+pub fn reopen_tie(tied: [Name]) {
+  change("Reopen the tie", it => it.reopen_tie(tied.map(name => name.id)))
 }
 
 pub fn undo() {

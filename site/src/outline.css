@@ -40,11 +40,6 @@ h2, h3 { margin: 0; letter-spacing: 0; line-height: 1.25; overflow-wrap: anywher
 h2 { font-size: 21px }
 h3 { font-size: 16px }
 
-.why { margin: 0; font-size: 13px }
-.others { margin: -4px 0 0; padding: 0; list-style: none; font-size: 13px; overflow-wrap: anywhere }
-.others li { margin: 0 }
-.others small { color: var(--muted-foreground); font-size: 12px }
-
 .unsorted { gap: 2px; min-height: 150px; padding: 10px 4px 6px; border: 1.5px dashed var(--input) }
 .unsorted h2 { font: 600 13px var(--font-sans); text-align: center }
 .unsorted p { margin: 0; color: var(--muted-foreground); font-size: 12px; text-align: center }

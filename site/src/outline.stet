@@ -2,12 +2,11 @@
 import browser
 import icons { Icon }
 import ./desk
+import ./group_names { GroupNames }
 import ./hand
 import ./move_menus { GroupMenu }
-import ./name_text { Cited, Title }
+import ./name_text { Title }
 import ./rules/moves { Target }
-import ./rules/naming
-import ./rules/status { status }
 import ./rules/taxa { Taxon }
 import ./sheets { Sheets }
 
@@ -41,7 +40,7 @@ view Unsorted() {
 view Genus(genus: Taxon) {
   <DropZone target={:into(genus.group)} class="genus">
     <Heading taxon={genus}><h2><Title taxon={genus}/></h2></Heading>
-    <Names taxon={genus}/>
+    <GroupNames taxon={genus}/>
     for species in desk.species if species.is_within(genus.group) { <Species species={species}/> }
     <div class="vacancy">
       match hand.held {
@@ -60,7 +59,7 @@ view Species(species: Taxon) {
     class.is-nameless={not species.is_named()}
   >
     <Heading taxon={species}><h3><Title taxon={species}/></h3></Heading>
-    <Names taxon={species}/>
+    <GroupNames taxon={species}/>
     <Sheets specimens={species.members}/>
   </DropZone>
 }
@@ -80,30 +79,4 @@ view Heading(taxon: Taxon, children: view()) {
     <div class="title" on.pointerdown={hand.press(:whole(taxon.group), event)}>children()</div>
     <GroupMenu taxon={taxon}/>
   </header>
-}
-
-// Why a group has no name, and the names in it that aren't accepted.
-view Names(taxon: Taxon) {
-  live others = naming.names_in(desk.revision, taxon.group)
-    .filter(name => name.spelling != taxon.outcome.spelling())
-    .sorted_by(name => name.date.earliest())
-
-  if taxon.why_nameless() is some(reason) { <p class="why">{reason}</p> }
-  if not @others.is_empty() {
-    <ul class="others">
-      for name in @others {
-        fate = status(desk.revision, name)
-        <li>
-          if fate is :unplaced(_) { "? " } else { "= " }
-          <Cited name={name}/>
-          if fate is :synonym(_, _) {
-            <small>" · {fate.note()}"</small>
-          } else if naming.bar(desk.revision, name, naming.genus_above(desk.revision, taxon.group))
-              is some(bar) {
-            <small>" · {bar.note()}"</small>
-          }
-        </li>
-      }
-    </ul>
-  }
 }

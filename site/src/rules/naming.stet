@@ -162,6 +162,11 @@ fn verdict(revision: Revision, group: Group) -> priority.Verdict {
   priority.decide(eligible(revision, group, genus_above(revision, group)), revision.rulings)
 }
 
+// The names that are level at the top, whether or not the botanist has chosen among them.
+pub fn front_runners(revision: Revision, group: Group) -> List<Name> {
+  priority.front_runners(eligible(revision, group, genus_above(revision, group)))
+}
+
 // A name with the same epithet that has won another species of the same genus.
 fn namesake(revision: Revision, group: Group, winner: Name) -> Name? {
   revision.names.first_where(rival => {
