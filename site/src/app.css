@@ -2,7 +2,6 @@
   display: grid;
   grid-template: auto minmax(0, 1fr) / minmax(0, 1fr);
   height: 100dvh;
-  background: var(--table);
 }
 
 .masthead {
@@ -17,10 +16,3 @@
 .masthead h1 { margin: 0; font-size: 22px; letter-spacing: 0; white-space: nowrap }
 .masthead h1 i { color: light-dark(var(--type-red), #e8887f) }
 .masthead p { margin: 0; color: var(--muted-foreground) }
-
-.bench {
-  display: grid;
-  grid-template: minmax(0, 1fr) auto / minmax(0, 1fr);
-  height: 100%;
-  outline: none;
-}

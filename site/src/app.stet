@@ -1,9 +1,8 @@
 // A bench for revising a plant group, which shows what each decision does to its names.
 import widgets/tooltips
-import ./dock { Dock }
 import ./ghost { Ghost }
-import ./outline { Outline }
 import ./toolbar { Toolbar }
+import ./workspace { Workspace }
 
 view Page() {
   <div class="app">
@@ -12,16 +11,8 @@ view Page() {
       <p>"A name goes wherever its type specimen goes."</p>
       <Toolbar/>
     </header>
-    <main><Bench/></main>
+    <main><Workspace/></main>
     <Ghost/>
     <tooltips.Tooltips/>
-  </div>
-}
-
-// The tabindex keeps the focus nearby when a move takes away the control that had it.
-view Bench() {
-  <div class="bench" tabindex="-1">
-    <Outline/>
-    <Dock/>
   </div>
 }

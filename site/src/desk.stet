@@ -23,6 +23,7 @@ live saved =
 pub live revision = @saved.value
 pub live genera = taxa.genera(@revision)
 pub live species = taxa.species(@revision)
+pub live pairings = taxa.new_pairings(@species)
 pub live can_undo = @history.can_undo()
 pub live can_redo = @history.can_redo()
 

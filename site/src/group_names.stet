@@ -41,7 +41,7 @@ view OtherName(name: Name, taxon: Taxon) {
   live note: Text? = if @fate is :unplaced(_) { @bar?.note() } else { @fate.note() }
 
   <li>
-    if @fate is :unplaced(_) { "? " } else { "= " }
+    "{@fate.sign()} "
     <Cited name={name}/>
     if @note is some(note) { <small>" · {note}"</small> }
   </li>

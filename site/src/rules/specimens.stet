@@ -43,3 +43,7 @@ pub fn Specimen.has_ids_below(self, limit: Int) -> Bool {
 pub fn Group.rank(self) -> Str {
   if self is :genus(_) { "genus" } else { "species" }
 }
+
+pub fn Sheet.cited(self) -> Text {
+  if @locality == "" { @label } else { "{@label}, {@locality}" }
+}

@@ -64,6 +64,11 @@ pub fn Status.label(self) -> Str {
   }
 }
 
+// What a list puts before a name that isn't accepted.
+pub fn Status.sign(self) -> Str {
+  if self is :unplaced(_) { "?" } else { "=" }
+}
+
 // A few words on why a name isn't accepted.
 pub fn Status.note(self) -> Text {
   match self {
