@@ -150,6 +150,12 @@ pub fn Revision.correct_specimen(edit self, id: SpecimenId, sheet: Sheet) {
   @specimens[at].sheet = sheet
 }
 
+pub fn Revision.refile(edit self, ids: [SpecimenId], folder: Str) {
+  @specimens = @specimens.map(it => {
+    if ids.has(it.id) { Specimen { ..it, sheet: Sheet { ..it.sheet, folder } } } else { it }
+  })
+}
+
 pub fn Revision.remove_specimen(edit self, id: SpecimenId) {
   claim fails == any name in @names { name.type_specimen == id }
   claim @names == old @names
