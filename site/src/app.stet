@@ -13,6 +13,6 @@ view Page() {
     </header>
     <main><Workspace/></main>
     <Ghost/>
-    <tooltips.Tooltips/>
+    <tooltips.Tooltips delay={700ms}/>
   </div>
 }

@@ -4,6 +4,7 @@ import storage
 import extra/undo { History }
 import ./rules/effects { Effect }
 import ./rules/example
+import ./rules/folders
 import ./rules/moves { Move }
 import ./rules/names { Name }
 import ./rules/revision { Revision }
@@ -24,6 +25,7 @@ pub live revision = @saved.value
 pub live genera = taxa.genera(@revision)
 pub live species = taxa.species(@revision)
 pub live pairings = taxa.new_pairings(@species)
+pub live jobs = folders.jobs(@revision)
 pub live can_undo = @history.can_undo()
 pub live can_redo = @history.can_redo()
 
@@ -48,6 +50,10 @@ pub fn settle_tie(chosen: Name, tied: [Name]) {
 
 pub fn reopen_tie(tied: [Name]) {
   change("Reopen the tie", it => it.reopen_tie(tied.map(name => name.id)))
+}
+
+pub fn finish_jobs() {
+  change("Mark the folders as done", it => it = folders.refiled(it))
 }
 
 pub fn undo() {

@@ -2,7 +2,7 @@
   display: flex;
   flex-wrap: wrap;
   align-items: start;
-  gap: 8px;
+  gap: 7px;
   margin: 0;
   padding: 0;
   list-style: none;
@@ -17,7 +17,7 @@
 .specimen {
   display: grid;
   grid-template-columns: minmax(0, 1fr);
-  width: 72px;
+  width: 68px;
   border: 1.5px solid #d6ccae;
   border-radius: 3px;
   background: var(--paper);

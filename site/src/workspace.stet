@@ -4,19 +4,21 @@ import widgets/tabs
 import ./checklist_page { Checklist, Pairings }
 import ./desk
 import ./dock { Dock }
+import ./folders_page { Folders }
 import ./outline { Outline }
 
 table Section | title: Str {
   outline     | "Outline"
   checklist   | "Checklist"
   pairings    | "Pairings"
+  folders     | "Folders"
 }
 
 const least_width_for_panes = 900
 
 const layout = [
   Pane { label: "Outline", least: 500 },
-  Pane { label: "Results", size: 460, least: 340, collapses: true },
+  Pane { label: "Results", size: 430, least: 340, collapses: true },
 ]
 
 var has_room = Window.size().0 >= least_width_for_panes
@@ -74,6 +76,7 @@ view Sections(offered: [Section]) {
         :outline => <Bench/>
         :checklist => <div class="result"><Checklist/></div>
         :pairings => <div class="result"><Pairings/></div>
+        :folders => <div class="result"><Folders/></div>
       }
     </tabs.Panel>
   </div>
@@ -83,5 +86,6 @@ fn work_in(section: Section) -> Int {
   match section {
     :outline | :checklist => 0
     :pairings => desk.pairings.size
+    :folders => desk.jobs.size
   }
 }

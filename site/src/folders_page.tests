@@ -1,0 +1,56 @@
+import test_tabs { BrowserTab, css, open_tab, role }
+import ./steps { move_sheets }
+
+with test_tabs
+
+fn revised() -> BrowserTab {
+  tab = open_tab("/")
+  tab.click(role(:tab, "Folders"))
+  move_sheets(tab, ["Fenn 1"], ["Into a species", "Quillaria rosea"])
+  move_sheets(tab, ["Ito 145"], ["As a new species of", "Velmora"])
+  tab
+}
+
+test "the jobs are listed until they're marked as done" {
+  tab = revised()
+  expect tab.texts(css(".jobs li")) == [
+    "Relabel “Quillaria rosea” as “Quillaria cordata”.",
+    "Move Fenn 1 from “Velmora cordata” to “Quillaria cordata”.",
+    "Take out “Velmora cordata”, which is now empty.",
+  ]
+  expect tab.is_visible(role(:tab, "Folders 3"))
+  tab.click("Mark all as done")
+  expect tab.is_visible("There's nothing to relabel or move.")
+  expect tab.texts(css(".waiting")) == ["Waiting for a name: Ito 145, Okoro 402"]
+  tab.click("Undo")
+  expect tab.count(css(".jobs li")) == 3
+}
+
+fn number(text: Str?) -> Int { text?.to_int() else panic("that isn't a number") }
+
+// The title of the bar that's at this height, on one side of the drawing.
+fn bar_at(tab: BrowserTab, side: Str, y: Int) -> Text {
+  for at, title in tab.texts(css("g.{side} text")) {
+    bar = css("g.{side} rect:nth-of-type({at + 1})")
+    top = number(tab.attribute(bar, "y"))
+    if top <= y <= top + number(tab.attribute(bar, "height")) { return title }
+  }
+
+  "nothing"
+}
+
+fn thread_of(tab: BrowserTab, label: Str) -> Text {
+  path = tab.attribute(css("figure path[data-tip='{label}']"), "d") else panic("it has no course")
+  ["M", _, from_y, .., to_y] = path.split(' ').list() else panic("it has no ends")
+  "{bar_at(tab, "from", number(from_y))} to {bar_at(tab, "to", number(to_y))}"
+}
+
+test "each thread runs from its sheet's folder to its species" {
+  tab = revised()
+  expect tab.count(css("figure path")) == 19
+  expect tab.count(css("figure path.is-type")) == 11 and tab.count(css("figure path.changes")) == 5
+  expect thread_of(tab, "Fenn 1") == "Velmora cordata to Quillaria cordata"
+  expect thread_of(tab, "Ito 145") == "Velmora aurea to Unnamed species (Ito 145)"
+  expect thread_of(tab, "Sayle 8") == "Velmora dentata to Velmora dentata"
+  expect thread_of(tab, "Okoro 402") == "Not filed to Unsorted"
+}
