@@ -1,6 +1,7 @@
 // A bench for revising a plant group, which shows what each decision does to its names.
 import widgets/tooltips
 import ./ghost { Ghost }
+import ./name_form { NameForm }
 import ./toolbar { Toolbar }
 import ./workspace { Workspace }
 
@@ -13,6 +14,7 @@ view Page() {
     </header>
     <main><Workspace/></main>
     <Ghost/>
+    <NameForm/>
     <tooltips.Tooltips delay={700ms}/>
   </div>
 }

@@ -1,5 +1,6 @@
 // What's said under a group's heading: why it has no name, any tie, and its other names.
 import ./desk
+import ./name_form
 import ./name_text { Cited }
 import ./rules/names { Name }
 import ./rules/naming
@@ -14,6 +15,15 @@ pub view GroupNames(taxon: Taxon) {
     .sorted_by(name => name.date.earliest())
 
   if taxon.why_nameless() is some(reason) { <p class="why">{reason}</p> }
+  if taxon.outcome is :no_type | :none_eligible | :contested(_, _) {
+    <button
+      class="small name-it"
+      aria-label="Name {taxon.title()}"
+      on.click={name_form.enter_for(taxon)}
+    >
+      "Name it…"
+    </button>
+  }
   if not @tied.is_empty() {
     <div class="tie">
       for name in @tied {

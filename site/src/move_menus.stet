@@ -2,7 +2,9 @@
 import icons { Icon }
 import widgets/menus { Menu, MenuItem, Submenu }
 import ./desk
+import ./name_form
 import ./rules/moves { Load, Move, Target }
+import ./rules/naming
 import ./rules/taxa { Taxon }
 
 pub view GroupMenu(taxon: Taxon) {
@@ -18,7 +20,19 @@ pub view GroupMenu(taxon: Taxon) {
       <MoveItem load={load} target={:new_genus}>"Make a new genus"</MoveItem>
     }
     <MoveItem load={load} target={:unsorted}>"Move to Unsorted"</MoveItem>
+    <NamesToEdit taxon={taxon}/>
   </Menu>
+}
+
+view NamesToEdit(taxon: Taxon) {
+  live names = naming.names_in(desk.revision, taxon.group)
+
+  <Submenu disabled={@names.is_empty()}>
+    view label() { "Edit or protect a name" }
+    for name in @names {
+      <MenuItem on.click={name_form.correct(name)}><i>{name.spelling.text()}</i></MenuItem>
+    }
+  </Submenu>
 }
 
 pub view SelectionMenu() {

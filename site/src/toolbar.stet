@@ -1,5 +1,8 @@
 import icons { Icon }
+import widgets/menus { Menu, MenuItem }
 import ./desk
+import ./name_form
+import ./rules/drafts { NameDraft }
 
 pub view Toolbar() {
   <div class="row end" style.gap="4px">
@@ -21,5 +24,16 @@ pub view Toolbar() {
     >
       <Icon name={icons.redo_2}/>
     </button>
+    <Menu class="ghost" aria-label="Add">
+      view label() {
+        <Icon name={icons.plus}/> <span class="wide-only">"Add"</span>
+      }
+      <MenuItem
+        disabled={desk.revision.specimens.is_empty()}
+        on.click={name_form.enter(NameDraft {})}
+      >
+        "A name…"
+      </MenuItem>
+    </Menu>
   </div>
 }

@@ -6,7 +6,12 @@ import ./names { Citation, Name, NameId }
 import ./priority { Ruling }
 import ./specimens { GenusId, Group, Place, Sheet, Specimen, SpecimenId }
 
-pub type Refusal = label_taken | name_taken | is_a_type | missing
+pub table Refusal | message: Str {
+  label_taken     | "Another specimen has that collector and number."
+  name_taken      | "That name has already been entered."
+  is_a_type       | "This specimen is a type, so it has to stay for as long as its names do."
+  missing         | "That has been deleted, perhaps in another tab."
+}
 
 pub type Revision {
   pub readonly specimens: List<Specimen>,

@@ -1,0 +1,61 @@
+// What a person types into the forms, and how it's checked.
+import unicode
+import ./dates
+import ./names { Citation, Name, Spelling, Standing }
+import ./naming
+import ./revision { Revision }
+import ./specimens { SpecimenId }
+import ./taxa { Taxon }
+
+pub table Mistake | message: Str {
+  bad_spelling    | "Write one word for a genus, or a genus and an epithet for a species, in the letters A to Z."
+  no_author       | "Say who published the name."
+  bad_date        | "Write the date as 1843, 1843-05 or 1843-05-21."
+  no_such_type    | "Choose one of your specimens as the type."
+}
+
+pub data NameDraft {
+  spelling: Text = "",
+  author: Text = "",
+  date: Text = "",
+  standing: Standing = :ordinary,
+  type_label: Text = "",
+}
+
+pub fn NameDraft.of_name(revision: Revision, name: Name) -> NameDraft {
+  NameDraft {
+    spelling: name.spelling.text(),
+    author: name.author,
+    date: name.date.as_typed(),
+    standing: name.standing,
+    type_label: revision.type_of(name).sheet.label,
+  }
+}
+
+// A start on a name for this group, with its genus and one of its own sheets as the type.
+pub fn NameDraft.for_taxon(revision: Revision, taxon: Taxon, year: Int) -> NameDraft {
+  genus = naming.genus_above(revision, taxon.group)
+  specimen = if taxon.outcome.winner() is some(name) {
+    revision.type_of(name)
+  } else {
+    taxon.members[0]
+  }
+
+  NameDraft {
+    spelling: if genus is some(name) { "{name.spelling.genus} " } else { "" },
+    date: "{year}",
+    type_label: specimen.sheet.label,
+  }
+}
+
+pub fn NameDraft.citation(self) -> Citation {
+  spelling = Spelling.parse(unicode.trim(@spelling)) else fail Mistake.bad_spelling
+  author = unicode.trim(@author)
+  if author.is_empty() { fail Mistake.no_author }
+  date = dates.parse(unicode.trim(@date)) else fail Mistake.bad_date
+  Citation { spelling, author, date, standing: @standing }
+}
+
+pub fn NameDraft.type_in(self, revision: Revision) -> SpecimenId {
+  revision.labeled(unicode.trim(@type_label))?.id else fail Mistake.no_such_type
+}
