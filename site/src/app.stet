@@ -2,6 +2,7 @@
 import widgets/tooltips
 import ./ghost { Ghost }
 import ./name_form { NameForm }
+import ./specimen_form { SpecimenForm }
 import ./toolbar { Toolbar }
 import ./workspace { Workspace }
 
@@ -15,6 +16,7 @@ view Page() {
     <main><Workspace/></main>
     <Ghost/>
     <NameForm/>
+    <SpecimenForm/>
     <tooltips.Tooltips delay={700ms}/>
   </div>
 }

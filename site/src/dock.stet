@@ -2,7 +2,10 @@
 // latest decision did.
 import ./desk
 import ./move_menus { SelectionMenu }
+import ./name_form
+import ./rules/drafts { NameDraft }
 import ./rules/effects { Effect }
+import ./specimen_form
 
 pub view Dock() {
   <div class="dock">
@@ -25,6 +28,15 @@ view Selection() {
   <div class="selection row">
     <strong>"{effects.load_title(desk.revision, :sheets(desk.selection))} selected"</strong>
     <SelectionMenu/>
+    if desk.selection is [only] and desk.revision.specimen(only) is some(specimen) {
+      <button class="small" on.click={specimen_form.correct(specimen)}>"Edit…"</button>
+      <button
+        class="small"
+        on.click={name_form.enter(NameDraft { type_label: specimen.sheet.label })}
+      >
+        "Make it a type…"
+      </button>
+    }
     <button class="ghost small end" on.click={desk.clear_selection()}>"Deselect"</button>
   </div>
 }

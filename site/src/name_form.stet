@@ -1,7 +1,7 @@
 // The dialog in which a name is entered or corrected.
 import locale
-import widgets/dialog
 import ./desk
+import ./record_dialog { RecordDialog }
 import ./rules/drafts { Mistake, NameDraft }
 import ./rules/names { Name, Standing }
 import ./rules/revision { Refusal }
@@ -48,37 +48,24 @@ fn submit() {
   }
 }
 
-fn delete(name: Name) {
+fn delete() {
+  name = copy @original else return
   desk.change("Delete {name.spelling.text()}", it => it.remove_name(name.id))
   @is_open = false
 }
 
 pub view NameForm() {
   if not @is_open { return }
-
-  title = if @original is none { "Enter a name" } else { "Edit a name" }
-
-  <dialog.AlertDialog aria-label={title} on.close={@is_open = false}>
-    <h2>{title}</h2>
-    <form autocomplete="off" on.submit={submit()}>
-      <Fields/>
-      if @problem is some(message) { <p class="alert danger" role="alert">{message}</p> }
-      <footer>
-        if @original is some(name) {
-          <button
-            type="button"
-            class="ghost danger"
-            style.margin-inline-end="auto"
-            on.click={delete(name)}
-          >
-            "Delete"
-          </button>
-        }
-        <button type="button" on.click={@is_open = false}>"Cancel"</button>
-        <button class="primary">"Save"</button>
-      </footer>
-    </form>
-  </dialog.AlertDialog>
+  <RecordDialog
+    title={if @original is none { "Enter a name" } else { "Edit a name" }}
+    problem={@problem}
+    can_delete={@original is not none}
+    on.save={submit()}
+    on.delete={delete()}
+    on.close={@is_open = false}
+  >
+    <Fields/>
+  </RecordDialog>
 }
 
 table explained(standing: Standing) -> Str {

@@ -3,6 +3,7 @@ import widgets/menus { Menu, MenuItem }
 import ./desk
 import ./name_form
 import ./rules/drafts { NameDraft }
+import ./specimen_form
 
 pub view Toolbar() {
   <div class="row end" style.gap="4px">
@@ -28,6 +29,7 @@ pub view Toolbar() {
       view label() {
         <Icon name={icons.plus}/> <span class="wide-only">"Add"</span>
       }
+      <MenuItem on.click={specimen_form.add()}>"A specimen…"</MenuItem>
       <MenuItem
         disabled={desk.revision.specimens.is_empty()}
         on.click={name_form.enter(NameDraft {})}

@@ -4,7 +4,7 @@ import ./dates
 import ./names { Citation, Name, Spelling, Standing }
 import ./naming
 import ./revision { Revision }
-import ./specimens { SpecimenId }
+import ./specimens { Sheet, SpecimenId }
 import ./taxa { Taxon }
 
 pub table Mistake | message: Str {
@@ -12,6 +12,7 @@ pub table Mistake | message: Str {
   no_author       | "Say who published the name."
   bad_date        | "Write the date as 1843, 1843-05 or 1843-05-21."
   no_such_type    | "Choose one of your specimens as the type."
+  no_label        | "Give the specimen's collector and number."
 }
 
 pub data NameDraft {
@@ -58,4 +59,16 @@ pub fn NameDraft.citation(self) -> Citation {
 
 pub fn NameDraft.type_in(self, revision: Revision) -> SpecimenId {
   revision.labeled(unicode.trim(@type_label))?.id else fail Mistake.no_such_type
+}
+
+// A folder that's labeled with a name is spelled as that name is, so that the two compare equal.
+pub fn tidied(typed: Sheet) -> Sheet {
+  (label, folder) = (unicode.trim(typed.label), unicode.trim(typed.folder))
+  if label.is_empty() { fail Mistake.no_label }
+  Sheet {
+    ..typed,
+    label,
+    locality: unicode.trim(typed.locality),
+    folder: Spelling.parse(folder)?.text() else folder,
+  }
 }

@@ -1,0 +1,48 @@
+import test_tabs { css, open_tab, role }
+import ./steps { move_sheets, pick }
+
+with test_tabs
+
+test "a new specimen arrives unsorted, and its folder counts however it was typed" {
+  tab = open_tab("/")
+  pick(tab, "Add", ["A specimen…"])
+  tab.click("Save")
+  expect tab.is_visible("Give the specimen's collector and number.")
+  tab.type("Folder", " velmora  Aurea")
+  tab.type("Collector and number", "Ito 88 ")
+  tab.click("Save")
+  expect tab.is_visible("Another specimen has that collector and number.")
+  tab.type("Collector and number", "Ito 89")
+  tab.click("Save")
+  expect tab.texts(css(".unsorted .collector")) == ["Fenn 1", "Okoro 402", "Ito 89"]
+  move_sheets(tab, ["Ito 89"], ["Into a species", "Velmora aurea"])
+  tab.click(role(:tab, "Folders"))
+  expect tab.is_visible("There's nothing to relabel or move.")
+}
+
+test "a type can be relabeled but not deleted, and any other sheet can go" {
+  tab = open_tab("/")
+  tab.click("Fenn 1")
+  tab.click("Edit…")
+  tab.click("Delete")
+  expect tab.is_visible("This specimen is a type, so it has to stay for as long as its names do.")
+  tab.type("Collector and number", "Fenn 7")
+  tab.click("Save")
+  tab.click("Okoro 402")
+  tab.click("Edit…")
+  tab.click("Delete")
+  expect tab.texts(css(".unsorted :is(.collector, .tag)")) == ["Fenn 7", "cordata"]
+}
+
+test "a form whose specimen another tab has deleted says so" {
+  set_time_limit(120s)
+  (first, second) = (open_tab("/"), open_tab("/"))
+  for tab in [first, second] {
+    tab.click("Okoro 402")
+    tab.click("Edit…")
+  }
+
+  second.click("Delete")
+  first.click("Save")
+  expect first.is_visible("That has been deleted, perhaps in another tab.")
+}
