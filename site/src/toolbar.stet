@@ -2,10 +2,13 @@ import icons { Icon }
 import widgets/menus { Menu, MenuItem }
 import ./desk
 import ./name_form
+import ./name_index { NameIndex }
 import ./rules/drafts { NameDraft }
 import ./specimen_form
 
 pub view Toolbar() {
+  var shows_names = false
+
   <div class="row end" style.gap="4px">
     <button
       class="ghost icon"
@@ -37,5 +40,9 @@ pub view Toolbar() {
         "A name…"
       </MenuItem>
     </Menu>
+    <button class="ghost" aria-label="All names" on.click={@shows_names = true}>
+      <Icon name={icons.tags}/> <span class="wide-only">"All names"</span>
+    </button>
   </div>
+  if @shows_names { <NameIndex on.close={@shows_names = false}/> }
 }
