@@ -1,4 +1,6 @@
 // A bench for revising a plant group, which shows what each decision does to its names.
+import widgets/dialog
+import widgets/toasts
 import widgets/tooltips
 import ./ghost { Ghost }
 import ./name_form { NameForm }
@@ -17,6 +19,8 @@ view Page() {
     <Ghost/>
     <NameForm/>
     <SpecimenForm/>
+    <dialog.ConfirmDialog/>
+    <toasts.ToastList/>
     <tooltips.Tooltips delay={700ms}/>
   </div>
 }

@@ -26,6 +26,7 @@ pub live genera = taxa.genera(@revision)
 pub live species = taxa.species(@revision)
 pub live pairings = taxa.new_pairings(@species)
 pub live jobs = folders.jobs(@revision)
+pub live is_unreadable = @saved.is_unreadable
 pub live can_undo = @history.can_undo()
 pub live can_redo = @history.can_redo()
 
@@ -35,6 +36,11 @@ pub fn change<E>(decision: Str, make_change: fn(edit Revision) fails E) fails E 
   var next = copy @revision
   @history.change(edit next, make_change)
   if next != @revision { show(decision, next) }
+}
+
+pub fn open(other: Revision) {
+  change("Open", it => it = copy other)
+  @news = none
 }
 
 pub fn make(move: Move) {

@@ -9,6 +9,11 @@ import ./specimen_form
 
 pub view Dock() {
   <div class="dock">
+    if desk.is_unreadable {
+      <p class="alert warning" role="alert">
+        "Your saved revision couldn't be read, so this is the example."
+      </p>
+    }
     if not desk.selection.is_empty() { <Selection/> }
     <div class="news" role="status" hidden={not desk.selection.is_empty()}>
       if desk.news is some(news) {

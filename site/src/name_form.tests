@@ -54,5 +54,9 @@ test "a name can be protected or deleted, but not given another type" {
   expect name_over(tab, "Ashby 12") == "Velmora flavida Merrow, 1862 protected"
   pick(tab, "Actions for Velmora flavida", ["Edit or protect a name", "Velmora flavida"])
   tab.click("Delete")
-  expect steps.news(tab) == ["Delete Velmora flavida", "Velmora aurea is accepted."]
+  expect steps.news(tab) == [
+    "Delete Velmora flavida",
+    "Velmora flavida is no longer listed.",
+    "Velmora aurea is accepted.",
+  ]
 }

@@ -15,6 +15,8 @@
   gap: 16px;
 }
 
+.first-steps { grid-column: 1 / -1 }
+
 .genus, .species, .unsorted {
   display: grid;
   grid-template-columns: minmax(0, 1fr);

@@ -9,6 +9,7 @@ import ./name_text { Title }
 import ./rules/moves { Target }
 import ./rules/taxa { Taxon }
 import ./sheets { Sheets }
+import ./specimen_form
 
 pub view Outline() {
   <div
@@ -23,7 +24,17 @@ pub view Outline() {
     </div>
     <div class="genera">
       for genus in desk.genera { <Genus genus={genus}/> }
+      if desk.genera.is_empty() { <FirstSteps/> }
     </div>
+  </div>
+}
+
+view FirstSteps() {
+  <div class="empty first-steps">
+    <p>
+      "Nothing is grouped yet. Add your specimens, drag one to start a genus, and enter the names whose types they are."
+    </p>
+    <button class="primary" on.click={specimen_form.add()}>"Add a specimen"</button>
   </div>
 }
 

@@ -1,6 +1,7 @@
 import icons { Icon }
 import widgets/menus { Menu, MenuItem }
 import ./desk
+import ./file_menu { FileMenu }
 import ./name_form
 import ./name_index { NameIndex }
 import ./rules/drafts { NameDraft }
@@ -43,6 +44,7 @@ pub view Toolbar() {
     <button class="ghost" aria-label="All names" on.click={@shows_names = true}>
       <Icon name={icons.tags}/> <span class="wide-only">"All names"</span>
     </button>
+    <FileMenu/>
   </div>
   if @shows_names { <NameIndex on.close={@shows_names = false}/> }
 }

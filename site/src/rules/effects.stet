@@ -14,7 +14,7 @@ pub data Effect { subject: Spelling? = none, words: Text, object: Spelling? = no
 pub fn between(before: Revision, after: Revision) -> List<Effect> {
   var major = List<Effect>(), minor = List<Effect>()
   for name in after.names {
-    was = before.name(name.id).map(earlier => status(before, earlier))
+    was = before.spelled(name.spelling).map(earlier => status(before, earlier))
     now = status(after, name)
     if was is some(earlier) and is_same_fate(earlier, now) { continue }
     is_minor = was is some(:synonym(_, _)) and now is :synonym(_, why) and why != :gives_epithet
@@ -25,7 +25,9 @@ pub fn between(before: Revision, after: Revision) -> List<Effect> {
     }
   }
 
-  major + newly_typeless(before, after) + minor
+  gone = before.names.filter(name => after.spelled(name.spelling) is none)
+  deleted = gone.map(name => Effect { subject: name.spelling, words: "is no longer listed" })
+  deleted + major + newly_typeless(before, after) + minor
 }
 
 fn is_same_fate(was: Status, now: Status) -> Bool {
@@ -36,7 +38,7 @@ fn on_name(revision: Revision, name: Name, now: Status) -> Effect {
   subject = name.spelling
   match now {
     :accepted => Effect { subject, words: "is accepted" }
-    :synonym(of, :gives_epithet) if not revision.names.any(it => it.spelling == of) => {
+    :synonym(of, :gives_epithet) if revision.spelled(of) is none => {
       Effect { subject, words: "gives the new pairing", object: of }
     }
     :synonym(of, _) => Effect { subject, words: "becomes a synonym of", object: of }

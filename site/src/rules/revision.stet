@@ -2,7 +2,7 @@
 // naming.stet works it out from where the type specimens are.
 import json { Json }
 import ./moves { Move }
-import ./names { Citation, Name, NameId }
+import ./names { Citation, Name, NameId, Spelling }
 import ./priority { Ruling }
 import ./specimens { GenusId, Group, Place, Sheet, Specimen, SpecimenId }
 
@@ -56,6 +56,10 @@ pub fn Revision.specimen(self, id: SpecimenId) -> read Specimen? {
 }
 
 pub fn Revision.name(self, id: NameId) -> read Name? { @names.first_where(name => name.id == id) }
+
+pub fn Revision.spelled(self, spelling: Spelling) -> read Name? {
+  @names.first_where(name => name.spelling == spelling)
+}
 
 pub fn Revision.labeled(self, label: Str) -> read Specimen? {
   @specimens.first_where(specimen => specimen.sheet.label.equals_no_case_ascii(label))

@@ -1,0 +1,87 @@
+// Taking the work out of the page, and bringing other work in.
+import browser
+import icons { Icon }
+import json
+import uploads
+import widgets/dialog
+import widgets/menus { Menu, MenuItem }
+import widgets/toasts
+import ./desk
+import ./rules/example
+import ./rules/report
+import ./rules/revision { Revision }
+
+var is_choosing_file = false
+var problem: Text? = none
+
+pub view FileMenu() {
+  <Menu class="ghost" aria-label="File">
+    view label() {
+      <Icon name={icons.folder_open}/> <span class="wide-only">"File"</span>
+    }
+    <MenuItem on.click={download("checklist.txt", report.text(desk.revision))}>
+      "Download the report"
+    </MenuItem>
+    <MenuItem on.click={copy_report()}>"Copy the report"</MenuItem>
+    <hr/>
+    <MenuItem on.click={download("revision.json", json.encode(desk.revision))}>
+      "Save the revision to a file"
+    </MenuItem>
+    <MenuItem on.click={(@is_choosing_file, @problem) = (true, none)}>"Open a revision…"</MenuItem>
+    <hr/>
+    <MenuItem on.click={start_over("Start an empty revision", Revision())}>
+      "Start an empty revision"
+    </MenuItem>
+    <MenuItem on.click={start_over("Restore the example", example.lanternworts())}>
+      "Restore the example"
+    </MenuItem>
+  </Menu>
+  if @is_choosing_file { <OpenDialog/> }
+}
+
+view OpenDialog() {
+  <dialog.Dialog aria-label="Open a revision" on.close={@is_choosing_file = false}>
+    <h2>"Open a revision"</h2>
+    <p>"It takes the place of this one, which Undo can bring back until you leave the page."</p>
+    <uploads.DropZone class="empty" on.files={open_first(value)}>
+      <p>"Drop a file that this page saved, or"</p>
+      <uploads.FileButton accept=".json" multiple={false} on.files={open_first(value)}>
+        "Choose a file"
+      </uploads.FileButton>
+    </uploads.DropZone>
+    if @problem is some(message) { <p class="alert danger" role="alert">{message}</p> }
+    <footer><button on.click={@is_choosing_file = false}>"Cancel"</button></footer>
+  </dialog.Dialog>
+}
+
+fn download(name: Str, text: Str) { Files.download(File([text], name)) }
+
+action copy_report() {
+  skip if running
+
+  if await Clipboard.write(report.text(desk.revision)) {
+    toasts.show("The report is copied.", kind: :success)
+  } else {
+    toasts.show("This browser wouldn't copy the report, but you can download it.", kind: :error)
+  }
+}
+
+action open_first(files: List<File>) {
+  restart if running
+
+  text = await Files.read_text(files.first() else return)
+  if not @is_choosing_file { return }
+  if text is some(saved) and json.try_decode<Revision>(saved) is some(revision) {
+    desk.open(revision)
+    @is_choosing_file = false
+  } else {
+    @problem = "That isn't a revision that this page saved, or it has been damaged."
+  }
+}
+
+action start_over(what: Text, revision: Revision) {
+  skip if running
+
+  detail = "Undo can bring back the present one until you leave the page."
+  if await dialog.confirm("{what}?", detail: detail, accept: "Start over") { desk.open(revision) }
+}

@@ -1,0 +1,94 @@
+import test_tabs { BrowserTab, css, open_tab, role }
+import ./steps { genus_titles, lump, move_sheets, name_over, pick }
+
+with test_tabs
+
+fn open_file(tab: BrowserTab, bytes: [u8]) {
+  pick(tab, "File", ["Open a revision…"])
+  tab.add_file("mine.json", "application/json", bytes)
+  tab.drop_files(css(".drop-zone"), ["mine.json"])
+}
+
+test "the report has the checklist, the pairings and the folders" {
+  tab = open_tab("/")
+  pick(tab, "Actions for Velmora dentata", ["Transfer to", "Quillaria"])
+  pick(tab, "File", ["Download the report"])
+  text = tab.downloads()[0].body.utf8_lossy()
+  expect text.starts_with("""
+    CHECKLIST
+    Quillaria Dray, 1836
+      = Brumella Sayle, 1902 [published later]
+      Quillaria dentata (Pardoe) comb. nov.
+        = Velmora dentata Pardoe, 1843 [gives the epithet]
+    """)
+  expect text.ends_with("""
+      Velmora serrata Lund, 1843
+
+    UNPLACED NAMES
+    ? Velmora cordata Fenn, 1811 [its type is unsorted]
+
+    NEW PAIRINGS
+    Quillaria dentata (Pardoe) comb. nov.
+      Based on Velmora dentata Pardoe, 1843
+      Type: Pardoe 51, Little Sarn
+
+    FOLDERS, IN THIS ORDER
+    [ ] Relabel “Velmora dentata” as “Quillaria dentata”.
+
+    SHEETS WAITING FOR A NAME
+    Fenn 1, Otter Beck
+    Okoro 402, Mount Ebb
+
+    """)
+  pick(tab, "File", ["Copy the report"])
+  expect tab.copied() == text
+}
+
+test "a saved file brings back the revision, with its rulings" {
+  tab = open_tab("/")
+  lump(tab, "Velmora serrata", "Velmora dentata")
+  tab.click("Choose Velmora dentata")
+  pick(tab, "File", ["Save the revision to a file"])
+  pick(tab, "File", ["Restore the example"])
+  tab.click("Start over")
+  expect name_over(tab, "Lund 204") == "Velmora serrata Lund, 1843"
+  open_file(tab, tab.downloads()[0].body)
+  expect name_over(tab, "Lund 204") == "Velmora dentata Pardoe, 1843"
+}
+
+test "a damaged file or save is reported, and changes nothing" {
+  tab = open_tab("/")
+  open_file(
+    tab,
+    json.encode(example.lanternworts()).replace(`"type_specimen":1,`, `"type_specimen":0,`),
+  )
+  expect tab.is_visible("That isn't a revision that this page saved, or it has been damaged.")
+  tab.click("Cancel")
+  expect tab.is_disabled("Undo")
+  tab.store(:unsent, "revision", "[")
+  expect tab.is_visible("Your saved revision couldn't be read, so this is the example.")
+}
+
+test "a revision can be built from nothing" {
+  tab = open_tab("/")
+  pick(tab, "File", ["Start an empty revision"])
+  tab.click("Start over")
+  expect tab.is_visible("The checklist fills up as you enter names and group specimens.")
+  tab.click("Add a specimen")
+  tab.type("Collector and number", "Wren 1")
+  tab.click("Save")
+  move_sheets(tab, ["Wren 1"], ["As a new genus"])
+  for (rank, name) in [("genus", "Orsina"), ("species", "Orsina alba")] {
+    tab.click("Name Unnamed {rank} (Wren 1)")
+    tab.type("Name", name)
+    tab.type("Author", "Wren")
+    tab.type("Date", "1999")
+    tab.click("Save")
+  }
+
+  expect tab.texts(css(".checklist li")) == ["Orsina Wren, 1999", "Orsina alba Wren, 1999"]
+  tab.click(role(:tab, "Folders 1"))
+  expect tab.texts(css(".jobs li")) == ["File Wren 1 in a new folder, “Orsina alba”."]
+  for _ in 0..5 { tab.click("Undo") }
+  expect genus_titles(tab) == ["Velmora", "Quillaria"]
+}
