@@ -3,13 +3,14 @@ import widgets/dialog
 import widgets/toasts
 import widgets/tooltips
 import ./ghost { Ghost }
+import ./keys
 import ./name_form { NameForm }
 import ./specimen_form { SpecimenForm }
 import ./toolbar { Toolbar }
 import ./workspace { Workspace }
 
 view Page() {
-  <div class="app">
+  <div class="app" on.keydown={keys.press(event)}>
     <header class="masthead">
       <h1>"Lumping " <i>"&"</i> " Splitting"</h1>
       <p>"A name goes wherever its type specimen goes."</p>

@@ -1,4 +1,5 @@
-import test_tabs { css, open_tab }
+import test_tabs { css, open_tab, role }
+import ./steps { lump }
 
 with test_tabs
 
@@ -24,4 +25,16 @@ test "a first visit shows the example, with its types tagged and its synonyms ex
   expect tab.texts(css(".unsorted .collector")) == ["Fenn 1", "Okoro 402"]
   expect tab.texts(css(".tag")).join(" ")
     == "cordata aurea Velmora flavida serrata dentata montana rosea Quillaria elegans obscura montana nivalis Brumella"
+}
+
+test "on a phone, the header keeps to one row and every section fits" {
+  tab = open_tab("/")
+  tab.resize(360, 740)
+  lump(tab, "Velmora", "Quillaria")
+  expect tab.bounding_box(css(".masthead")).height < 60
+  for section in ["Checklist", "Pairings 2", "Folders 3", "Outline"] {
+    tab.click(role(:tab, section))
+    expect not tab.overflows_horizontally(css("html"))
+      and not tab.overflows_horizontally(css(".panel"))
+  }
 }

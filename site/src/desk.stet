@@ -44,7 +44,11 @@ pub fn open(other: Revision) {
 }
 
 pub fn make(move: Move) {
+  first = copy @revision.specimens.first_where(it => move.load.carries(it))?.id else return
   change(effects.describe(@revision, move), it => if it.after(move) is some(moved) { it = moved })
+
+  // The focus goes with the sheets, which also scrolls to where they've landed.
+  Window.focus("sheet-{Int(first)}")
 }
 
 pub fn settle_tie(chosen: Name, tied: [Name]) {

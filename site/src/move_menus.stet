@@ -38,7 +38,7 @@ view NamesToEdit(taxon: Taxon) {
 pub view SelectionMenu() {
   load = Load.sheets(desk.selection)
 
-  <Menu class="primary small">
+  <Menu id="move-selection" class="primary small">
     view label() { "Move" <Icon name={icons.chevron_up}/> }
     <Destinations words="Into a species" load={load} taxa={desk.species}/>
     <Destinations words="As a new species of" load={load} taxa={desk.genera}/>

@@ -13,6 +13,7 @@ pub view Sheets(specimens: [Specimen]) {
 
 view SheetButton(specimen: Specimen) {
   <button
+    id="sheet-{Int(specimen.id)}"
     class="plain"
     aria-label={specimen.sheet.label}
     aria-pressed={desk.selection.has(specimen.id)}

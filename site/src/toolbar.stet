@@ -1,7 +1,9 @@
+// The buttons at the top of the page.
 import icons { Icon }
 import widgets/menus { Menu, MenuItem }
 import ./desk
 import ./file_menu { FileMenu }
+import ./help { Help }
 import ./name_form
 import ./name_index { NameIndex }
 import ./rules/drafts { NameDraft }
@@ -9,8 +11,9 @@ import ./specimen_form
 
 pub view Toolbar() {
   var shows_names = false
+  var shows_help = false
 
-  <div class="row end" style.gap="4px">
+  <div class="toolbar">
     <button
       class="ghost icon"
       aria-label="Undo"
@@ -45,6 +48,10 @@ pub view Toolbar() {
       <Icon name={icons.tags}/> <span class="wide-only">"All names"</span>
     </button>
     <FileMenu/>
+    <button class="ghost" aria-label="How it works" on.click={@shows_help = true}>
+      <Icon name={icons.book_open}/> <span class="wide-only">"How it works"</span>
+    </button>
   </div>
+  if @shows_help { <Help on.close={@shows_help = false}/> }
   if @shows_names { <NameIndex on.close={@shows_names = false}/> }
 }
