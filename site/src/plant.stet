@@ -12,6 +12,9 @@ table outline(leaf: Leaf) -> Literal {
   :lobed   => "M0-4C-10-2-11-11-3-10C-10-14-6-19-2-15C-4-24 4-24 2-15C6-19 10-14 3-10C11-11 10-2 0-4Z"
 }
 
+const five_petals: Literal =
+  "M0 0C-8-11 8-11 0 0C8-11 13 5 0 0C13 4-1 14 0 0C1 14-13 4 0 0C-13 5-8-11 0 0"
+
 table petal_color(flower: Flower) -> Literal {
   :yellow => "#e6b422"
   :white  => "#ffffff"
@@ -72,17 +75,7 @@ pub view Plant(seed: Int, leaf: Leaf, flower: Flower) {
     }
     for at, sprig in @shape.flowers key at {
       <Posed sprig={sprig}>
-        for petal in 0..5 {
-          <ellipse
-            cy="-4.2"
-            rx="2.7"
-            ry="3.8"
-            transform="rotate({petal * 72})"
-            fill={petal_color(flower)}
-            stroke="#3b352677"
-            stroke-width="0.4"
-          />
-        }
+        <path d={five_petals} fill={petal_color(flower)} stroke="#3b352688" stroke-width="0.4"/>
         <circle r="1.7" fill="#7a5a1c"/>
       </Posed>
     }

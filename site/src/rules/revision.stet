@@ -134,13 +134,14 @@ pub fn Revision.after(self, move: Move) -> Revision? {
   if moved.grouping() == @grouping() { none } else { moved }
 }
 
-// For each specimen, the first in its species and the first in its genus. That says which are
-// together, whatever ids their groups have.
-fn Revision.grouping(self) -> List<(Int?, Int?)> {
+// For each placed specimen, the first in its species and the first in its genus. That says which
+// are together, whatever ids their groups have.
+fn Revision.grouping(self) -> List<(SpecimenId, SpecimenId)?> {
+  var first_in = Map<Group, SpecimenId>()
   @specimens.map(specimen => {
-    first_in_species = @specimens.find_where(other => other.place == specimen.place)
-    first_in_genus = @specimens.find_where(other => other.place?.genus == specimen.place?.genus)
-    if specimen.place is none { (none, none) } else { (first_in_species, first_in_genus) }
+    place = try specimen.place
+    in_species = copy first_in.get_or_insert(:species(place.species), specimen.id)
+    (in_species, first_in.get_or_insert(:genus(place.genus), specimen.id))
   })
 }
 

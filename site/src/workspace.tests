@@ -1,0 +1,43 @@
+import json
+import test_tabs { css, open_tab, role }
+import ./rules/helpers { citation, genus_of }
+import ./rules/moves { Move, Target }
+import ./rules/revision { Revision }
+import ./rules/specimens { Sheet }
+import ./steps { lump }
+
+with test_tabs
+
+fn word(number: Int) -> Text { "{Char(u8(97 + number / 26))}{Char(u8(97 + number % 26))}" }
+
+// Five genera of 30 species, each of which has four sheets, an accepted name and a synonym.
+fn monograph() -> Revision {
+  var made = Revision()
+  for number in 0..150 {
+    (genus, is_first) = ("Genus{word(number / 30)}", number % 30 == 0)
+    folder = "{genus} old{word(number)}"
+    ids = List.filled_by(4, at => made.add_specimen(Sheet { label: "Ito {number}-{at}", folder }))
+    target: Target = if is_first { :new_genus } else { :into(genus_of(made, "Ito {number - 1}-0")) }
+    made.apply(Move { load: :sheets(ids), target })
+    if is_first { made.add_name(citation(genus, "{1700 + number}"), ids[0]) }
+    made.add_name(citation(folder, "{1700 + number}"), ids[0])
+    made.add_name(citation("{genus} new{word(number)}", "1900"), ids[1])
+  }
+
+  made
+}
+
+test "a revision of 600 specimens can be worked on" {
+  set_time_limit(240s)
+  tab = open_tab("/")
+
+  // Pointing moves the test to Chromium. The simulated browser would check every claim at every
+  // call, which takes minutes at this size.
+  tab.point_at(css("h1"), 5, 5)
+  tab.store(:unsent, "revision", json.encode(monograph()))
+  lump(tab, "Genusaa oldab", "Genusaa oldaa")
+  lump(tab, "Genusab", "Genusaa")
+  expect tab.texts(css(".totals")) == ["305 names entered: 123 accepted, 182 synonyms, 0 unplaced"]
+  tab.click(role(:tab, "Folders 32"))
+  expect tab.count(css("figure path")) == 600
+}
