@@ -38,3 +38,8 @@ test "on a phone, the header keeps to one row and every section fits" {
       and not tab.overflows_horizontally(css(".panel"))
   }
 }
+
+test "random use never breaks the page" {
+  set_time_limit(240s)
+  open_tab("/").run_random_steps(80)
+}

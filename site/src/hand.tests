@@ -79,3 +79,28 @@ test "a finger drags a sheet after resting on it" {
   tab.finger_up()
   expect name_over(tab, "Okoro 402") == "Velmora aurea Ashby, 1798"
 }
+
+test "holding a sheet by the edge scrolls to species that were out of sight" {
+  tab = open_tab("/")
+  tab.resize(1280, 600)
+  hold(tab, "Okoro 402", "Okoro 310")
+  box = tab.bounding_box(css(".outline"))
+  tab.point_at(css(".outline"), 300, box.height - 8)
+  wait(2s)
+  expect tab.bounding_box("Merrow 90").y < box.height
+  tab.point_at("Merrow 90", 30, 30)
+  tab.pointer_up()
+  expect name_over(tab, "Okoro 402") == "Velmora montana Merrow, 1871"
+}
+
+test "a species that's undone while it's in hand is dropped harmlessly" {
+  tab = wide_tab()
+  tab.drag("Ito 88", css(".genus:last-child .vacancy"))
+  tab.point_at(css(".is-nameless .title"), 20, 8)
+  tab.pointer_down()
+  tab.point_at("Sayle 8", 30, 30)
+  tab.press("ctrl+z")
+  tab.pointer_up()
+  expect name_over(tab, "Ito 88") == "Quillaria rosea Dray, 1836"
+  expect tab.count(css(".forecast")) == 0 and not tab.is_disabled("Redo")
+}

@@ -10,7 +10,7 @@
 
 .genera {
   display: grid;
-  grid-template-columns: repeat(auto-fill, minmax(min(100%, 320px), 1fr));
+  grid-template-columns: repeat(auto-fit, minmax(min(100%, 320px), 1fr));
   align-items: start;
   gap: 16px;
 }
@@ -25,7 +25,14 @@
   border-radius: 8px;
 }
 
-.genus { padding: 8px 10px 10px; border: 1px solid var(--manila-edge); background: var(--manila) }
+.genus {
+  grid-template-columns: repeat(auto-fill, minmax(min(100%, 320px), 1fr));
+  padding: 8px 10px 10px;
+  border: 1px solid var(--manila-edge);
+  background: var(--manila);
+}
+
+.genus > :global(:not(.species)) { grid-column: 1 / -1 }
 
 .species {
   gap: 6px;
@@ -70,6 +77,14 @@ h3 { font-size: 16px }
 .is-dragging, .is-dragging * { cursor: grabbing; user-select: none }
 .is-over { box-shadow: 0 0 0 3px var(--ring) }
 .vacancy.is-over, .is-over > .vacancy { background: var(--selected); color: var(--foreground) }
+
+/* The way to a new species stays within reach, however long the genus is. */
+.is-dragging .genus > .vacancy { position: sticky; bottom: -10px; box-shadow: 0 0 0 6px var(--manila) }
+.is-dragging .genus:not(.is-over) > .vacancy { background: var(--manila) }
+
+/* A title is drawn afresh when its name changes, and so lights up. */
+.title { border-radius: 4px; animation: renamed 1.4s ease-out }
+@keyframes renamed { from { background: light-dark(#ffe08a, #6b5a1e) } }
 
 @media (width < 600px) {
   .outline { grid-template-columns: minmax(0, 1fr); padding: 10px }

@@ -87,7 +87,9 @@ view Heading(taxon: Taxon, children: view()) {
     <span class="grip" on.pointerdown={hand.press(:whole(taxon.group), event, on_handle: true)}>
       <Icon name={icons.grip_vertical}/>
     </span>
-    <div class="title" on.pointerdown={hand.press(:whole(taxon.group), event)}>children()</div>
+    <div class="title" key={taxon.title()} on.pointerdown={hand.press(:whole(taxon.group), event)}>
+      children()
+    </div>
     <GroupMenu taxon={taxon}/>
   </header>
 }

@@ -11,6 +11,7 @@
 .sheets li { margin: 0 }
 
 .sheets button { display: block; padding: 0; border-radius: 3px; transition: translate 0.12s }
+.sheets button.in-hand { opacity: 0.35 }
 .sheets button:hover { translate: 0 -2px }
 .sheets button[aria-pressed="true"] { box-shadow: 0 0 0 1px var(--card), 0 0 0 4px var(--ring) }
 

@@ -15,6 +15,7 @@ view SheetButton(specimen: Specimen) {
   <button
     id="sheet-{Int(specimen.id)}"
     class="plain"
+    class.in-hand={hand.held?.carries(specimen) else false}
     aria-label={specimen.sheet.label}
     aria-pressed={desk.selection.has(specimen.id)}
     data-tip={description(specimen)}
