@@ -27,7 +27,7 @@ pub fn between(before: Revision, after: Revision) -> List<Effect> {
 
   gone = before.names.filter(name => after.spelled(name.spelling) is none)
   deleted = gone.map(name => Effect { subject: name.spelling, words: "is no longer listed" })
-  deleted + major + newly_typeless(before, after) + minor
+  deleted + major + newly_named(before, after) + newly_typeless(before, after) + minor
 }
 
 fn is_same_fate(was: Status, now: Status) -> Bool {
@@ -46,13 +46,22 @@ fn on_name(revision: Revision, name: Name, now: Status) -> Effect {
   }
 }
 
+fn newly_named(before: Revision, after: Revision) -> List<Effect> {
+  typeless(before).filter_map(it => {
+    spelling = try taxa.taxon(after, it.group).outcome.spelling()
+    Effect { words: "{it.title()} takes the name", object: spelling }
+  })
+}
+
+fn typeless(revision: Revision) -> List<taxa.Taxon> {
+  taxa.all(revision).filter(it => it.outcome is :no_type)
+}
+
 fn newly_typeless(before: Revision, after: Revision) -> List<Effect> {
-  known = taxa.all(before).filter(it => it.outcome is :no_type).map(it => it.group)
-  taxa.all(after)
-    .filter(it => it.outcome is :no_type and not known.has(it.group))
-    .map(it => Effect {
-      words: "A {it.group.rank()} of {it.members.size.with_noun("sheet", "sheets")} has no type, so it's unnamed",
-    })
+  known = typeless(before).map(it => it.group)
+  typeless(after).filter(it => not known.has(it.group)).map(it => Effect {
+    words: "A {it.group.rank()} of {it.members.size.with_noun("sheet", "sheets")} has no type, so it's unnamed",
+  })
 }
 
 // The move as an instruction, such as "Lump Velmora serrata with Velmora dentata".

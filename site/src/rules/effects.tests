@@ -14,6 +14,16 @@ test "a split tells of the name that comes back, or of the species that's left w
     == ["A species of 2 sheets has no type, so it's unnamed"]
 }
 
+test "a type that joins an unnamed species is said to name it" {
+  before = split(lanternworts(), ["Ito 145"])
+  expect between(before, joined(before, "Merrow 90", "Ito 145")) == [
+    Effect {
+      words: "Unnamed species (Ito 145) takes the name",
+      object: Spelling.parse("Velmora montana"),
+    },
+  ]
+}
+
 test "a lump tells first of the accepted name that sinks" {
   expect told(lumped(lanternworts(), "Ashby 12", "Varga 19"))[..2] == [
     "Quillaria becomes a synonym of Velmora",

@@ -203,8 +203,10 @@ pub fn Revision.remove_name(edit self, id: NameId) {
 
 // Records that the botanist prefers `chosen` to each of the other names in a tie.
 pub fn Revision.settle_tie(edit self, chosen: NameId, tied: [NameId]) {
-  @reopen_tie(tied)
-  @rulings.extend(tied.filter(rival => rival != chosen).map(over => Ruling { chosen, over }))
+  for over in tied.filter(rival => rival != chosen) {
+    @reopen_tie([chosen, over])
+    @rulings.push(Ruling { chosen, over })
+  }
 }
 
 pub fn Revision.reopen_tie(edit self, tied: [NameId]) {

@@ -39,6 +39,14 @@ test "a second ruling on a tie replaces the first, and leaves other ties alone" 
   expect revision.rulings == [Ruling { chosen: a, over: c }, Ruling { chosen: b, over: a }]
 }
 
+test "choosing a third name leaves the ruling between the other two" {
+  var revision = Revision()
+  (a, b, c) = (NameId(1), NameId(2), NameId(3))
+  revision.settle_tie(a, [a, b])
+  revision.settle_tie(c, [a, b, c])
+  expect revision.rulings.size == 3 and revision.rulings.has(Ruling { chosen: a, over: b })
+}
+
 test "a file in which a name has lost its type doesn't read" {
   var revision = with_sheets(["Ito 1"])
   revision.add_name(citation("Velmora alba", "1800-05"), sheet_id(revision, "Ito 1"))

@@ -1,6 +1,7 @@
 // What has become of each name, and why.
 import ./names { Name, Spelling }
-import ./naming { Accepted, Bar, holds_type }
+import ./naming { Bar, holds_type }
+import ./priority
 import ./revision { Revision }
 import ./specimens { Group }
 
@@ -38,7 +39,11 @@ pub fn status(revision: Revision, name: Name) -> Status {
       bar = naming.bar(revision, name, naming.genus_above(revision, group))
       :synonym(
         accepted.spelling,
-        if bar is some(reason) { :barred(reason) } else { why_sunk(name, accepted) },
+        if bar is some(reason) {
+          :barred(reason)
+        } else {
+          why_sunk(revision, name, accepted.winner)
+        },
       )
     }
     :tied(_) => :unplaced(:tie)
@@ -48,12 +53,12 @@ pub fn status(revision: Revision, name: Name) -> Status {
   }
 }
 
-fn why_sunk(name: Name, accepted: Accepted) -> WhySunk {
-  winner = accepted.winner
+fn why_sunk(revision: Revision, name: Name, winner: Name) -> WhySunk {
   if name.id == winner.id { return :gives_epithet }
   if name.is_pairing_of(winner) { return :other_pairing }
   if winner.date.is_before(name.date) { return :later }
-  if winner.standing != name.standing { :unprotected } else { :lost_tie }
+  if winner.standing != name.standing { return :unprotected }
+  if priority.was_chosen(winner, name, revision.rulings) { :lost_tie } else { :later }
 }
 
 pub fn Status.label(self) -> Str {

@@ -1,5 +1,5 @@
 import ./example { lanternworts }
-import ./helpers { joined, lumped, marked, named, transferred }
+import ./helpers { citation, joined, lumped, marked, named, sheet_id, transferred }
 
 fn fate(it: Revision, spelling: Str) -> Text {
   found = status(it, named(it, spelling))
@@ -40,4 +40,13 @@ test "tied names are unplaced until the botanist chooses" {
   tied = [named(it, "Velmora serrata").id, named(it, "Velmora dentata").id]
   it.settle_tie(tied[0], tied)
   expect fate(it, "Velmora dentata") == "= Velmora serrata: lost the tie, by your choice"
+}
+
+test "a name that was never offered in a tie isn't said to have lost it" {
+  var it = lanternworts()
+  it.add_name(citation("Velmora verna", "1843-03"), sheet_id(it, "Okoro 96"))
+  it.add_name(citation("Velmora tarda", "1843-09"), sheet_id(it, "Okoro 96"))
+  tied = [named(it, "Velmora serrata").id, named(it, "Velmora verna").id]
+  it.settle_tie(tied[0], tied)
+  expect fate(it, "Velmora tarda") == "= Velmora serrata: published later"
 }
