@@ -45,6 +45,14 @@ pub fn names_in(revision: Revision, group: Group) -> List<Name> {
 
 // `genus` is the name that an epithet would be paired with, if there's one yet.
 pub fn bar(revision: Revision, name: Name, genus: Name?) -> Bar? {
+  spec is_taken = genus is some(above) and any other in revision.names {
+    other.spelling.genus == above.spelling.genus
+      and other.spelling.epithet == name.spelling.epithet
+      and (other.type_specimen != name.type_specimen or other.standing == :rejected)
+  }
+
+  claim (result is none) == (name.standing != :rejected and not is_taken)
+
   if name.standing == :rejected { return :rejected }
   pairing = Spelling { ..name.spelling, genus: (try genus).spelling.genus }
   obstacle = try revision.names.first_where(other => {

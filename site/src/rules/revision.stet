@@ -79,6 +79,12 @@ pub fn Revision.members(self, group: Group) -> List<Specimen> {
 
 // The genus that a species is in.
 pub fn Revision.parent(self, group: Group) -> Group? {
+  claim every specimen in @specimens {
+    if specimen.place is some(place) and group == :species(place.species) {
+      result == :genus(place.genus)
+    }
+  }
+
   if group is :genus(_) { return none }
   member = try @specimens.first_where(specimen => specimen.is_in(group))
   :genus((try member.place).genus)
