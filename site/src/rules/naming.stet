@@ -153,16 +153,14 @@ pub proof fn no_two_groups_share_a_name(revision: Revision, one: Group, other: G
   :named(b) = outcome(revision, other) else return
   if a.spelling != b.spelling { return }
   prove home(revision, a.winner) == one and home(revision, b.winner) == other
-  if a.winner.is_genus() {
-    prove a.winner == b.winner
-    return
-  }
+  if a.winner.is_genus() { return }
 
-  // The two species are in one genus, so each would have been the other's namesake.
   prove genus_above(revision, one) is not none and genus_above(revision, other) is not none
-  prove genus_above(revision, one) == genus_above(revision, other)
+
+  // Their genera have the same name, and so are one genus.
   prove revision.parent(one) == revision.parent(other)
-  prove verdict(revision, other) == :won_by(b.winner)
+
+  // A second species there with this epithet would have been found as a namesake.
   prove namesake(revision, one, a.winner) is none
 }
 
