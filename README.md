@@ -54,6 +54,7 @@ These hold for every revision.
 ## What's only tested
 
 - Reading dates, and telling which of two is the earlier. The proofs about "younger" rest on that.
+- The few lines that say whether a sheet is in a group, which sheets a move carries and whether a name is a genus's. The claims use them as definitions.
 - That a ruling is recorded, settles its tie and can be reopened.
 - The checklist's order, so that each synonym is under its accepted name. That's compared with a separate, plain model on random revisions. Its headings and totals, the list of pairings and the reasons given for each synonym are tested by examples.
 - The folder jobs. A simulated curator does them in order on random revisions, and has to end with each sheet under its name.
