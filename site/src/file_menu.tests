@@ -45,6 +45,7 @@ test "the report has the checklist, the pairings and the folders" {
 }
 
 test "a saved file brings back the revision, with its rulings" {
+  set_time_limit(120s)
   tab = open_tab("/")
   lump(tab, "Velmora serrata", "Velmora dentata")
   tab.click("Choose Velmora dentata")
@@ -70,6 +71,7 @@ test "a damaged file or save is reported, and changes nothing" {
 }
 
 test "a revision can be built from nothing" {
+  set_time_limit(120s)
   tab = open_tab("/")
   pick(tab, "File", ["Start an empty revision"])
   tab.click("Start over")

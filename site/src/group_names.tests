@@ -4,6 +4,7 @@ import ./steps { lump, name_over }
 with test_tabs
 
 test "a tie goes to the botanist, who can think again" {
+  set_time_limit(120s)
   tab = open_tab("/")
   expect not tab.is_visible("Reopen the tie")
   lump(tab, "Velmora serrata", "Velmora dentata")

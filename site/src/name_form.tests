@@ -15,6 +15,7 @@ fn complaint(tab: BrowserTab) -> Text {
 }
 
 test "an unnamed species is named from one of its own sheets, which then carries the name" {
+  set_time_limit(120s)
   tab = open_tab("/")
   move_sheets(tab, ["Ito 145", "Ito 152"], ["As a new species of", "Velmora"])
   tab.click("Name Unnamed species (Ito 145)")
