@@ -2,12 +2,16 @@
 import widgets/dialog
 import widgets/toasts
 import widgets/tooltips
+import ./desk
 import ./ghost { Ghost }
 import ./keys
 import ./name_form { NameForm }
 import ./specimen_form { SpecimenForm }
 import ./toolbar { Toolbar }
 import ./workspace { Workspace }
+
+// No handler saves the revision without first reading what another tab may have saved.
+claim before desk.show(_, _) { desk.catch_up called }
 
 view Page() {
   <div class="app" on.keydown={keys.press(event)}>

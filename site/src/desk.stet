@@ -31,8 +31,7 @@ pub live can_undo = @history.can_undo()
 pub live can_redo = @history.can_redo()
 
 pub fn change<E>(decision: Str, make_change: fn(edit Revision) fails E) fails E {
-  // Another tab may have saved something that this one hasn't yet heard of.
-  @saved.read_again()
+  catch_up()
   var next = copy @revision
   @history.change(edit next, make_change)
   if next != @revision { show(decision, next) }
@@ -67,14 +66,19 @@ pub fn finish_jobs() {
 }
 
 pub fn undo() {
+  catch_up()
   var earlier = copy @revision
   if @history.undo(edit earlier) { show("Undo", earlier) }
 }
 
 pub fn redo() {
+  catch_up()
   var later = copy @revision
   if @history.redo(edit later) { show("Redo", later) }
 }
+
+// Another tab may have saved something that this one hasn't yet heard of.
+fn catch_up() { @saved.read_again() }
 
 fn show(decision: Str, next: Revision) {
   @news = News { decision, effects: effects.between(@revision, next) }

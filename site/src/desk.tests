@@ -1,4 +1,6 @@
+import json
 import test_tabs { css, open_tab, role }
+import ./rules/helpers { joined }
 import ./steps { genus_titles, lump, move_sheets, name_over, pick, species_titles }
 
 with test_tabs
@@ -51,4 +53,28 @@ test "a revision outlasts a reload, and Undo can't erase another tab's work" {
   first.reload()
   expect name_over(first, "Merrow 90") == "Velmora serrata Lund, 1843"
   expect first.texts(css(".unsorted .collector")) == ["Ito 88", "Fenn 1", "Okoro 402"]
+}
+
+test "Undo and Redo can't erase a save that this tab hasn't heard of yet" {
+  button = each("Undo", "Redo")
+  tab = open_tab("/")
+  lump(tab, "Velmora serrata", "Velmora montana")
+  if button == "Redo" { tab.click("Undo") }
+  theirs = json.encode(joined(example.lanternworts(), "Fenn 1", "Dray 3"))
+  tab.store(:unsent, "revision", theirs, is_heard: false)
+  tab.click(button)
+  expect name_over(tab, "Dray 3") == "Quillaria cordata (Fenn) comb. nov."
+  expect tab.stored(:unsent, "revision") == theirs
+}
+
+test "a move builds on a save that this tab hasn't heard of yet" {
+  tab = open_tab("/")
+  lump(tab, "Velmora serrata", "Velmora dentata")
+  theirs = json.encode(joined(example.lanternworts(), "Fenn 1", "Dray 3"))
+  tab.store(:unsent, "revision", theirs, is_heard: false)
+  lump(tab, "Velmora montana", "Velmora aurea")
+  expect name_over(tab, "Merrow 90") == "Velmora aurea Ashby, 1798"
+  expect name_over(tab, "Dray 3") == "Quillaria cordata (Fenn) comb. nov."
+  tab.click("Undo")
+  expect tab.stored(:unsent, "revision") == theirs and tab.is_disabled("Undo")
 }
