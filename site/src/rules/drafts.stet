@@ -50,6 +50,8 @@ pub fn NameDraft.for_taxon(revision: Revision, taxon: Taxon, year: Int) -> NameD
 }
 
 pub fn NameDraft.citation(self) -> Citation {
+  claim if succeeds { result.spelling.is_well_formed() }
+
   spelling = Spelling.parse(unicode.trim(@spelling)) else fail Mistake.bad_spelling
   author = unicode.trim(@author)
   if author.is_empty() { fail Mistake.no_author }
@@ -63,6 +65,8 @@ pub fn NameDraft.type_in(self, revision: Revision) -> SpecimenId {
 
 // A folder that's labeled with a name is spelled as that name is, so that the two compare equal.
 pub fn tidied(typed: Sheet) -> Sheet {
+  claim if succeeds { result.is_labeled() }
+
   (label, folder) = (unicode.trim(typed.label), unicode.trim(typed.folder))
   if label.is_empty() { fail Mistake.no_label }
   Sheet {

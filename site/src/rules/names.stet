@@ -59,8 +59,22 @@ pub fn Spelling.text(self) -> Text {
   if @epithet is some(epithet) { "{@genus} {epithet}" } else { @genus }
 }
 
+// Whether it's written as `parse` would write it.
+pub fn Spelling.is_well_formed(self) -> Bool {
+  if @epithet is some(epithet) and not is_latin(epithet) { return false }
+  @genus.size > 0 and @genus[0] is 'A'..='Z' and has_latin_tail(@genus)
+}
+
+// So names can be compared by `==`, and two that differ never look like one name.
+pub proof fn different_spellings_read_differently(one: Spelling, other: Spelling) {
+  require one.is_well_formed() and other.is_well_formed()
+  claim if one.text().equals_no_case_ascii(other.text()) { one == other }
+}
+
 // Reads one word as a genus and two as a species, and gives them their usual capitals.
 pub fn Spelling.parse(text: Str) -> Spelling? {
+  claim if result is some(spelling) { spelling.is_well_formed() }
+
   lower = text.lower_ascii()
   words = lower.split(' ').list().filter(word => not word.is_empty())
   if not words.all(word => is_latin(word)) { return none }
@@ -72,7 +86,14 @@ pub fn Spelling.parse(text: Str) -> Spelling? {
 }
 
 fn is_latin(word: Str) -> Bool {
-  word.split('-').all(part => not part.is_empty() and part.bytes.all(c => c is 'a'..='z'))
+  word.size > 0 and word[0] is 'a'..='z' and has_latin_tail(word)
+}
+
+// After its first letter, a word has small letters, and perhaps a hyphen between two of them.
+fn has_latin_tail(word: Str) -> Bool {
+  every at in 1..word.size {
+    word[at] is 'a'..='z' or (word[at] == '-' and word[at - 1] != '-' and at < word.size - 1)
+  }
 }
 
 fn capitalized(word: Str) -> Text { word[..1].upper_ascii() + word[1..] }

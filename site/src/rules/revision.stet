@@ -33,6 +33,15 @@ pub type Revision {
   claim every i, a in @specimens {
     every j, b in @specimens { i == j or a.id != b.id }
   }
+  claim every name in @names { name.spelling.is_well_formed() }
+  // Each specimen has a label of its own.
+  claim every specimen in @specimens { specimen.sheet.is_labeled() }
+  // allow(slow-guard): A revision has some hundreds of specimens.
+  claim every i, a in @specimens {
+    every j in 0..i {
+      not a.sheet.label.equals_no_case_ascii(@specimens[j].sheet.label)
+    }
+  }
   claim every name in @names { Int(name.id) < @next_id }
   claim every specimen in @specimens { specimen.has_ids_below(@next_id) }
   // No species is in two genera.
@@ -43,6 +52,11 @@ pub type Revision {
         here.genus == there.genus
       }
     }
+  }
+  // No two rulings contradict each other.
+  // allow(slow-guard): A revision has few rulings.
+  claim every a in @rulings {
+    every b in @rulings { a.chosen != b.over or a.over != b.chosen }
   }
 
 pub Revision is Json
@@ -153,6 +167,8 @@ fn Revision.grouping(self) -> List<(SpecimenId, SpecimenId)?> {
 
 // A new specimen starts out unsorted.
 pub fn Revision.add_specimen(edit self, sheet: Sheet) -> SpecimenId {
+  require sheet.is_labeled()
+
   if @labeled(sheet.label) is not none { fail Refusal.label_taken }
   id = SpecimenId(@next_id)
   @next_id += 1
@@ -161,6 +177,8 @@ pub fn Revision.add_specimen(edit self, sheet: Sheet) -> SpecimenId {
 }
 
 pub fn Revision.correct_specimen(edit self, id: SpecimenId, sheet: Sheet) {
+  require sheet.is_labeled()
+
   if @labeled(sheet.label) is some(other) and other.id != id { fail Refusal.label_taken }
   at = @specimens.find_where(specimen => specimen.id == id) else fail Refusal.missing
   @specimens[at].sheet = sheet
@@ -181,6 +199,8 @@ pub fn Revision.remove_specimen(edit self, id: SpecimenId) {
 }
 
 pub fn Revision.add_name(edit self, citation: Citation, type_specimen: SpecimenId) {
+  require citation.spelling.is_well_formed()
+
   if @names.any(name => name.spelling == citation.spelling) { fail Refusal.name_taken }
   if @specimen(type_specimen) is none { fail Refusal.missing }
   @names.push(Name(NameId(@next_id), type_specimen, citation))
@@ -188,6 +208,8 @@ pub fn Revision.add_name(edit self, citation: Citation, type_specimen: SpecimenI
 }
 
 pub fn Revision.correct_name(edit self, id: NameId, citation: Citation) {
+  require citation.spelling.is_well_formed()
+
   // No correction ties a name to another specimen.
   claim @names.size == old @names.size
   claim every at, before in old @names {

@@ -1,3 +1,4 @@
+import ./example { lanternworts }
 import ./helpers { citation, named, sheet_id, with_sheets }
 
 test "two specimens can't share a label" {
@@ -53,4 +54,47 @@ test "a file in which a name has lost its type doesn't read" {
   text = json.encode(revision)
   expect json.try_decode<Revision>(text) == revision
   expect json.try_decode<Revision>(text.replace(`"type_specimen":1`, `"type_specimen":0`)) is none
+}
+
+// Whether the example's file still reads once someone has edited it.
+fn reads_with(was: Str, now: Str) -> Bool {
+  text = json.encode(lanternworts())
+  expect text.contains(was)
+  json.try_decode<Revision>(text.replace(was, now)) is not none
+}
+
+test "a file only reads if each specimen has a label of its own" {
+  expect reads_with("Merrow 77", each("Ashby 120", "Müller 7"))
+  expect not reads_with(
+    "Merrow 77",
+    each("Ashby 12", "ASHBY 12", "Ashby 12 ", "Okoro 402", "", " "),
+  )
+}
+
+test "a file only reads if each name is spelled as the form would spell it" {
+  expect reads_with(`"flavida"`, `"uva-ursi"`) and reads_with(`"Brumella"`, `"X"`)
+  for epithet in ["", "Aurea", "aureA", "aurea ", "aurea minor", "-a", "a-", "a--b", "é"] {
+    expect not reads_with(`"flavida"`, json.encode(epithet))
+  }
+
+  for genus in ["", "velmora", "VELMORA", "Velmora ", "Velmora aurea"] {
+    expect not reads_with(`"Brumella"`, json.encode(genus))
+  }
+}
+
+test "a file with rulings both ways between two names doesn't read" {
+  it = lanternworts()
+  (serrata, dentata) = (named(it, "Velmora serrata").id, named(it, "Velmora dentata").id)
+  one_way = json.encode(Ruling { chosen: serrata, over: dentata })
+  other_way = json.encode(Ruling { chosen: dentata, over: serrata })
+  expect reads_with(`"rulings":[`, `"rulings":[` + one_way)
+  expect not reads_with(`"rulings":[`, `"rulings":[` + "{one_way},{other_way}")
+}
+
+// The first version of the page wrote this, before a file's labels, spellings and rulings were
+// checked.
+const first_version: Str = embed "golden/first-version.json"
+
+test "a file from the first version of the page still reads" {
+  expect json.encode(json.decode<Revision>(first_version)) == first_version.trim()
 }

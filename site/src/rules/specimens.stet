@@ -1,6 +1,7 @@
 // A specimen is one pressed plant on one sheet. A species or a genus is nothing more than the
 // specimens that are placed in it, so it has no name of its own to keep or to lend.
 import json { Json }
+import unicode
 
 pub type SpecimenId = distinct Int
 pub type SpeciesId = distinct Int
@@ -43,6 +44,9 @@ pub fn Specimen.has_ids_below(self, limit: Int) -> Bool {
 pub fn Group.rank(self) -> Str {
   if self is :genus(_) { "genus" } else { "species" }
 }
+
+// A label with a space at one end would look like another, and the forms could never find it.
+pub fn Sheet.is_labeled(self) -> Bool { @label != "" and unicode.trim(@label) == @label }
 
 pub fn Sheet.cited(self) -> Text {
   if @locality == "" { @label } else { "{@label}, {@locality}" }
