@@ -34,6 +34,13 @@ pub fn Name.new(id: NameId, type_specimen: SpecimenId, take citation: Citation) 
   Name { id, type_specimen, spelling, author, date, standing }
 }
 
+pub spec fn Name.is_cited_as(self, citation: Citation) -> Bool {
+  @spelling == citation.spelling
+    and @author == citation.author
+    and @date == citation.date
+    and @standing == citation.standing
+}
+
 pub fn Name.is_genus(self) -> Bool { @spelling.epithet is none }
 
 // Whether the two are one epithet with one type, published in two genera.

@@ -7,6 +7,8 @@ import ./names { Name, NameId }
 pub data Ruling { chosen: NameId, over: NameId }
 pub Ruling is Json
 
+pub fn Ruling.is_about(self, id: NameId) -> Bool { @chosen == id or @over == id }
+
 pub type Verdict = no_candidate | tied(List<Name>) | won_by(Name)
 
 // A protected name comes before any that isn't, and otherwise the older one comes first.

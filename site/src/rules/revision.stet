@@ -58,6 +58,20 @@ pub type Revision {
   claim every a in @rulings {
     every b in @rulings { a.chosen != b.over or a.over != b.chosen }
   }
+  // A name is tied to its type for good, by these methods and by any that's added later.
+  claim every method {
+    every before in old @names {
+      every after in @names {
+        after.id != before.id or after.type_specimen == before.type_specimen
+      }
+    }
+  }
+  // Nor can it be given another by way of a deletion, since no id is ever handed out again.
+  claim every method {
+    @next_id >= old @next_id and every name in @names {
+      Int(name.id) >= old @next_id or any before in old @names { before.id == name.id }
+    }
+  }
 
 pub Revision is Json
 
@@ -169,6 +183,15 @@ fn Revision.grouping(self) -> List<(SpecimenId, SpecimenId)?> {
 pub fn Revision.add_specimen(edit self, sheet: Sheet) -> SpecimenId {
   require sheet.is_labeled()
 
+  claim fails == any other in old @specimens { other.sheet.label.equals_no_case_ascii(sheet.label) }
+  claim if fails {
+    self == old self
+  } else {
+    @specimens == old @specimens + [Specimen { id: result, sheet, place: none }]
+  }
+
+  claim @names == old @names and @rulings == old @rulings
+
   if @labeled(sheet.label) is not none { fail Refusal.label_taken }
   id = SpecimenId(@next_id)
   @next_id += 1
@@ -179,12 +202,38 @@ pub fn Revision.add_specimen(edit self, sheet: Sheet) -> SpecimenId {
 pub fn Revision.correct_specimen(edit self, id: SpecimenId, sheet: Sheet) {
   require sheet.is_labeled()
 
+  spec is_here = any specimen in old @specimens { specimen.id == id }
+  spec is_taken = any other in old @specimens {
+    other.id != id and other.sheet.label.equals_no_case_ascii(sheet.label)
+  }
+
+  // Only what's written on that one sheet changes.
+  claim succeeds == (is_here and not is_taken)
+  claim if fails {
+    self == old self
+  } else {
+    @specimens
+      == (old @specimens).map(it => if it.id == id { Specimen { ..it, sheet } } else { it })
+  }
+
+  claim @names == old @names and @rulings == old @rulings
+
   if @labeled(sheet.label) is some(other) and other.id != id { fail Refusal.label_taken }
   at = @specimens.find_where(specimen => specimen.id == id) else fail Refusal.missing
   @specimens[at].sheet = sheet
 }
 
 pub fn Revision.refile(edit self, ids: [SpecimenId], folder: Str) {
+  // Only the folders of those sheets change.
+  claim @names == old @names and @rulings == old @rulings
+  claim @specimens.size == old @specimens.size
+  claim every at, before in old @specimens {
+    @specimens[at].id == before.id
+      and @specimens[at].place == before.place
+      and @specimens[at].sheet
+        == if ids.has(before.id) { Sheet { ..before.sheet, folder } } else { before.sheet }
+  }
+
   @specimens = @specimens.map(it => {
     if ids.has(it.id) { Specimen { ..it, sheet: Sheet { ..it.sheet, folder } } } else { it }
   })
@@ -192,7 +241,13 @@ pub fn Revision.refile(edit self, ids: [SpecimenId], folder: Str) {
 
 pub fn Revision.remove_specimen(edit self, id: SpecimenId) {
   claim fails == any name in @names { name.type_specimen == id }
-  claim @names == old @names
+  claim if fails {
+    self == old self
+  } else {
+    @specimens == (old @specimens).filter(it => it.id != id)
+  }
+
+  claim @names == old @names and @rulings == old @rulings
 
   if @names.any(name => name.type_specimen == id) { fail Refusal.is_a_type }
   @specimens.retain(specimen => specimen.id != id)
@@ -201,10 +256,33 @@ pub fn Revision.remove_specimen(edit self, id: SpecimenId) {
 pub fn Revision.add_name(edit self, citation: Citation, type_specimen: SpecimenId) {
   require citation.spelling.is_well_formed()
 
+  spec has_type = any specimen in old @specimens { specimen.id == type_specimen }
+  spec is_taken = any name in old @names { name.spelling == citation.spelling }
+
+  // The name is entered as it was given, with that type, and the others stay as they were.
+  claim succeeds == (has_type and not is_taken)
+  claim if fails {
+    self == old self
+  } else {
+    @names.last() is some(added)
+      and @names == old @names + [added]
+      and added.type_specimen == type_specimen
+      and added.is_cited_as(citation)
+  }
+
+  claim @specimens == old @specimens
+
+  // Nobody has ruled on it yet, even if a file had a ruling with its id.
+  claim if succeeds and @names.last() is some(added) {
+    @rulings == (old @rulings).filter(it => it.chosen != added.id and it.over != added.id)
+  }
+
   if @names.any(name => name.spelling == citation.spelling) { fail Refusal.name_taken }
   if @specimen(type_specimen) is none { fail Refusal.missing }
-  @names.push(Name(NameId(@next_id), type_specimen, citation))
+  id = NameId(@next_id)
   @next_id += 1
+  @names.push(Name(id, type_specimen, citation))
+  @rulings.retain(ruling => not ruling.is_about(id))
 }
 
 pub fn Revision.correct_name(edit self, id: NameId, citation: Citation) {
@@ -216,6 +294,21 @@ pub fn Revision.correct_name(edit self, id: NameId, citation: Citation) {
     @names[at].id == before.id and @names[at].type_specimen == before.type_specimen
   }
 
+  spec is_here = any name in old @names { name.id == id }
+  spec is_taken = any name in old @names { name.id != id and name.spelling == citation.spelling }
+
+  // It's made as it was given, and to that name alone.
+  claim succeeds == (is_here and not is_taken)
+  claim every at, before in old @names {
+    if succeeds and before.id == id {
+      @names[at].is_cited_as(citation)
+    } else {
+      @names[at] == before
+    }
+  }
+
+  claim @specimens == old @specimens and @rulings == old @rulings
+
   if @names.any(name => name.id != id and name.spelling == citation.spelling) {
     fail Refusal.name_taken
   }
@@ -225,18 +318,53 @@ pub fn Revision.correct_name(edit self, id: NameId, citation: Citation) {
 }
 
 pub fn Revision.remove_name(edit self, id: NameId) {
+  // Just that name goes, with the rulings on it.
+  claim @specimens == old @specimens and @names == (old @names).filter(name => name.id != id)
+  claim @rulings == (old @rulings).filter(it => it.chosen != id and it.over != id)
+
   @names.retain(name => name.id != id)
-  @rulings.retain(ruling => ruling.chosen != id and ruling.over != id)
+  @rulings.retain(ruling => not ruling.is_about(id))
 }
 
 // Records that the botanist prefers `chosen` to each of the other names in a tie.
 pub fn Revision.settle_tie(edit self, chosen: NameId, tied: [NameId]) {
-  for over in tied.filter(rival => rival != chosen) {
+  claim @names == old @names and @specimens == old @specimens
+
+  // It adds those rulings, drops any that say the opposite, and leaves the rest.
+  claim every ruling: Ruling {
+    @rulings.has(ruling)
+      == if ruling.chosen == chosen and tied.has(ruling.over) {
+        ruling.over != chosen
+      } else {
+        (old @rulings).has(ruling) and not (ruling.over == chosen and tied.has(ruling.chosen))
+      }
+  }
+
+  for at, over in tied {
+    invariant every ruling: Ruling {
+      @rulings.has(ruling)
+        == if ruling.chosen == chosen and tied[..at].has(ruling.over) {
+          ruling.over != chosen
+        } else {
+          (old @rulings).has(ruling)
+            and not (ruling.over == chosen and tied[..at].has(ruling.chosen))
+        }
+    }
+
+    if over == chosen { continue }
     @reopen_tie([chosen, over])
     @rulings.push(Ruling { chosen, over })
   }
 }
 
 pub fn Revision.reopen_tie(edit self, tied: [NameId]) {
+  claim @names == old @names and @specimens == old @specimens
+
+  // Just the rulings between two of these names go.
+  claim every ruling: Ruling {
+    @rulings.has(ruling)
+      == ((old @rulings).has(ruling) and not (tied.has(ruling.chosen) and tied.has(ruling.over)))
+  }
+
   @rulings.retain(ruling => not (tied.has(ruling.chosen) and tied.has(ruling.over)))
 }

@@ -1,5 +1,6 @@
 import ./example { lanternworts }
-import ./helpers { citation, named, sheet_id, with_sheets }
+import ./helpers { citation, named, sheet_id, species_of, with_sheets }
+import ./naming
 
 test "two specimens can't share a label" {
   var revision = with_sheets(["Ito 1", "Ito 2"])
@@ -97,4 +98,13 @@ const first_version: Str = embed "golden/first-version.json"
 
 test "a file from the first version of the page still reads" {
   expect json.encode(json.decode<Revision>(first_version)) == first_version.trim()
+}
+
+test "a ruling in a file can't settle a tie for a name that's entered later" {
+  start = lanternworts()
+  early = Ruling { chosen: NameId(start.next_id), over: named(start, "Velmora serrata").id }
+  text = json.encode(start).replace(`"rulings":[`, `"rulings":[` + json.encode(early))
+  var it = json.decode<Revision>(text)
+  it.add_name(citation("Velmora nova", "1843"), sheet_id(it, "Okoro 96"))
+  expect naming.outcome(it, species_of(it, "Okoro 96")) is :tied(_)
 }
