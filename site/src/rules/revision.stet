@@ -136,6 +136,18 @@ pub fn Revision.genera(self) -> List<GenusId> {
   Set.of(@species().map(place => place.genus)).keys()
 }
 
+spec fn has_same_species(before: [Specimen], after: [Specimen]) -> Bool {
+  before.size == after.size and every i, a in before {
+    every j, b in before { a.shares_species(b) == after[i].shares_species(after[j]) }
+  }
+}
+
+spec fn has_same_genera(before: [Specimen], after: [Specimen]) -> Bool {
+  before.size == after.size and every i, a in before {
+    every j, b in before { a.shares_genus(b) == after[i].shares_genus(after[j]) }
+  }
+}
+
 pub fn Revision.apply(edit self, move: Move) {
   // A move touches no name and no ruling, loses no specimen, and shifts only what it carries.
   claim @names == old @names and @rulings == old @rulings
@@ -153,6 +165,45 @@ pub fn Revision.apply(edit self, move: Move) {
     }
   }
 
+  claim if move.target is :unsorted {
+    every at, before in old @specimens {
+      if move.load.carries(before) { @specimens[at].place is none }
+    }
+  }
+
+  // A move to a group that has gone does nothing, and a species that takes in sheets stays put.
+  spec has_gone = move.target is :into(group) and every it in old @specimens { not it.is_in(group) }
+  claim if has_gone { self == old self }
+  claim if move.target is :into(group) and group is :species(_) {
+    every at, before in old @specimens {
+      if before.is_in(group) { @specimens[at].place == before.place }
+    }
+  }
+
+  // A new genus has just the sheets that were carried.
+  claim if move.target is :new_genus {
+    every i, a in old @specimens {
+      every j, b in old @specimens {
+        if move.load.carries(a) {
+          @specimens[i].shares_genus(@specimens[j]) == move.load.carries(b)
+        }
+      }
+    }
+  }
+
+  // A split makes a species of just those sheets.
+  spec is_to_genus = not has_gone and move.target is :new_genus | :into(:genus(_))
+  claim if is_to_genus and move.load is :sheets(ids) {
+    every a in @specimens {
+      every b in @specimens {
+        if ids.has(a.id) { a.shares_species(b) == ids.has(b.id) }
+      }
+    }
+  }
+
+  // A transfer, or a lump of genera, keeps every species whole and apart from the others.
+  claim if is_to_genus and move.load is :whole(_) { has_same_species(old @specimens, @specimens) }
+
   unused_id = @next_id
   landing = move.target.landing(@specimens, unused_id) else return
   @next_id += 1
@@ -163,20 +214,49 @@ pub fn Revision.apply(edit self, move: Move) {
 
 // The revision as this move would leave it, or none if the same specimens would still be together.
 pub fn Revision.after(self, move: Move) -> Revision? {
+  spec now = @applied(move)
+  claim if result is some(moved) { moved == now }
+  claim (result is none)
+    == (has_same_species(@specimens, now.specimens) and has_same_genera(@specimens, now.specimens))
+
+  moved = @applied(move)
+  if moved.grouping() == @grouping() { none } else { moved }
+}
+
+fn Revision.applied(self, move: Move) -> Revision {
   var moved = copy self
   moved.apply(move)
-  if moved.grouping() == @grouping() { none } else { moved }
+  moved
 }
 
 // For each placed specimen, the first in its species and the first in its genus. That says which
 // are together, whatever ids their groups have.
 fn Revision.grouping(self) -> List<(SpecimenId, SpecimenId)?> {
-  var first_in = Map<Group, SpecimenId>()
-  @specimens.map(specimen => {
-    place = try specimen.place
-    in_species = copy first_in.get_or_insert(:species(place.species), specimen.id)
-    (in_species, first_in.get_or_insert(:genus(place.genus), specimen.id))
-  })
+  claim result == @specimens.map(specimen => firsts_with(@specimens, specimen))
+
+  var first_in = Map<Group, SpecimenId>(), found = List<(SpecimenId, SpecimenId)?>()
+  for at, specimen in @specimens {
+    invariant every group: Group { first_in.get(group) == first_of(@specimens[..at], group) }
+    invariant found == @specimens[..at].map(it => firsts_with(@specimens, it))
+
+    if specimen.place is some(place) {
+      in_species = copy first_in.get_or_insert(:species(place.species), specimen.id)
+      found.push((in_species, first_in.get_or_insert(:genus(place.genus), specimen.id)))
+    } else {
+      found.push(none)
+    }
+  }
+
+  found
+}
+
+spec fn first_of(all: [Specimen], group: Group) -> SpecimenId? {
+  all.first_where(it => it.is_in(group))?.id
+}
+
+spec fn firsts_with(all: [Specimen], specimen: Specimen) -> (SpecimenId, SpecimenId)? {
+  place = try specimen.place
+  (try first_of(all, :species(place.species)), try first_of(all, :genus(place.genus)))
 }
 
 // A new specimen starts out unsorted.

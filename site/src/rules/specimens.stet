@@ -35,6 +35,15 @@ pub fn Specimen.is_in(self, group: Group) -> Bool {
   }
 }
 
+// An unsorted specimen shares no group, even with itself.
+pub spec fn Specimen.shares_species(self, other: Specimen) -> Bool {
+  @place is some(here) and other.place is some(there) and here.species == there.species
+}
+
+pub spec fn Specimen.shares_genus(self, other: Specimen) -> Bool {
+  @place is some(here) and other.place is some(there) and here.genus == there.genus
+}
+
 pub fn Specimen.has_ids_below(self, limit: Int) -> Bool {
   if Int(@id) >= limit { return false }
   place = @place else return true
