@@ -31,11 +31,61 @@ fn Published.latest(self) -> Int {
 
 fn day_key(year: Int, month: Int, day: Int) -> Int { year * 10_000 + month * 100 + day }
 
+// Whether a name with this date may have come out on that day.
+pub spec fn Published.covers(self, day: time.Date) -> Bool {
+  match self {
+    :in_year(year) => day.year == year
+    :in_month(year, month) => day.year == year and day.month == month
+    :on_day(date) => day == date
+  }
+}
+
+pub spec fn Published.overlaps(self, other: Published) -> Bool {
+  any day: time.Date { @covers(day) and other.covers(day) }
+}
+
 // Whether this date is the earlier one, whichever days the two really stand for.
 pub fn Published.is_before(self, other: Published) -> Bool {
   claim if result { @earliest() < other.earliest() }
 
   @latest() < other.earliest()
+}
+
+pub proof fn order_follows_the_calendar(one: Published, other: Published) {
+  claim one.is_before(other) == every a: time.Date {
+    every b: time.Date {
+      if one.covers(a) and other.covers(b) { a < b }
+    }
+  }
+
+  prove one.covers(one.last_day()) and other.covers(other.first_day())
+  prove one.is_before(other) == (one.last_day() < other.first_day())
+}
+
+pub proof fn only_overlapping_dates_are_level(one: Published, other: Published) {
+  claim one.overlaps(other) == not (one.is_before(other) or other.is_before(one))
+
+  prove if not (one.is_before(other) or other.is_before(one)) {
+    one.covers(other.first_day()) or other.covers(one.first_day())
+  }
+
+  prove one.covers(one.first_day()) and other.covers(other.first_day())
+}
+
+spec fn Published.first_day(self) -> time.Date {
+  match self {
+    :in_year(year) => time.Date { year, month: 1, day: 1 }
+    :in_month(year, month) => time.Date { year, month, day: 1 }
+    :on_day(date) => date
+  }
+}
+
+spec fn Published.last_day(self) -> time.Date {
+  match self {
+    :in_year(year) => time.Date { year, month: 12, day: 31 }
+    :in_month(year, month) => time.Date { year, month, day: time.days_in_month(year, month) }
+    :on_day(date) => date
+  }
 }
 
 // Reads "1843", "1843-05" or "1843-05-21".

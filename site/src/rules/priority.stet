@@ -60,6 +60,30 @@ pub fn decide(candidates: [Name], rulings: [Ruling]) -> Verdict {
     }
   }
 
+  // Each loser was ruled against, or is outranked by the winner or by one that was ruled against.
+  claim if result is :won_by(winner) {
+    every rival in candidates {
+      any leader in candidates {
+        (leader == rival or outranks(leader, rival))
+          and (leader.id == winner.id or was_chosen(winner, leader, rulings))
+      }
+    }
+  }
+
+  // A tie offers just the names that no other outranks, and lasts only until one of them is chosen.
+  claim if result is :tied(offered) {
+    offered == candidates.filter(name => every rival in candidates { not outranks(rival, name) })
+  }
+
+  claim if result is :tied(offered) { offered.size >= 2 }
+  claim if result is :tied(offered) {
+    every name in offered {
+      any rival in offered {
+        rival.id != name.id and not rulings.has(Ruling { chosen: name.id, over: rival.id })
+      }
+    }
+  }
+
   // The botanist isn't asked when one name outranks all the others.
   claim if result is :tied(_) {
     every name in candidates {
@@ -68,10 +92,33 @@ pub fn decide(candidates: [Name], rulings: [Ruling]) -> Verdict {
   }
 
   if candidates.is_empty() { return :no_candidate }
+  prove every name in candidates { is_led(candidates, name) } by {
+    some_name_leads(candidates, name)
+  }
+
   leaders = front_runners(candidates)
   chosen = leaders.first_where(name => {
     leaders.all(rival => rival.id == name.id or was_chosen(name, rival, rulings))
   })
 
   if chosen is some(winner) { :won_by(winner) } else { :tied(leaders) }
+}
+
+// Whether a candidate that nothing outranks is this name, or outranks it.
+spec fn is_led(candidates: [Name], name: Name) -> Bool {
+  any leader in candidates {
+    (leader == name or outranks(leader, name))
+      and every rival in candidates { not outranks(rival, leader) }
+  }
+}
+
+// Names can't outrank each other in a circle, which would leave none in front.
+proof fn some_name_leads(candidates: [Name], name: Name) {
+  require candidates.has(name)
+  claim is_led(candidates, name)
+  decreases (if is_protected(name) { 0 } else { 1 }, name.date.earliest())
+
+  if candidates.first_where(rival => outranks(rival, name)) is some(rival) {
+    some_name_leads(candidates, rival)
+  }
 }
