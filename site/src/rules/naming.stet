@@ -64,6 +64,13 @@ pub fn bar(revision: Revision, name: Name, genus: Name?) -> Bar? {
 }
 
 pub fn eligible(revision: Revision, group: Group, genus: Name?) -> List<Name> {
+  claim every name: Name {
+    result.has(name)
+      == (revision.names.has(name)
+        and holds_type(revision, group, name)
+        and bar(revision, name, genus) is none)
+  }
+
   names_in(revision, group).filter(name => bar(revision, name, genus) is none)
 }
 
@@ -77,6 +84,32 @@ pub fn genus_above(revision: Revision, group: Group) -> Name? {
 
   candidates = eligible(revision, try revision.parent(group), none)
   if priority.decide(candidates, revision.rulings) is :won_by(name) { name } else { none }
+}
+
+pub spec fn is_eligible(revision: Revision, group: Group, name: Name) -> Bool {
+  opaque
+
+  claim if result { revision.names.has(name) }
+
+  revision.names.has(name)
+    and holds_type(revision, group, name)
+    and bar(revision, name, genus_above(revision, group)) is none
+}
+
+// Whether it's eligible, and no name that's eligible outranks it.
+pub spec fn leads(revision: Revision, group: Group, name: Name) -> Bool {
+  is_eligible(revision, group, name) and every rival in revision.names {
+    not (is_eligible(revision, group, rival) and priority.outranks(rival, name))
+  }
+}
+
+// Whether it leads, and the botanist has chosen it over each other name that does.
+pub spec fn wins(revision: Revision, group: Group, name: Name) -> Bool {
+  leads(revision, group, name) and every rival in revision.names {
+    if rival != name and leads(revision, group, rival) {
+      revision.rulings.has(priority.Ruling { chosen: name.id, over: rival.id })
+    }
+  }
 }
 
 pub fn outcome(revision: Revision, group: Group) -> Outcome {
@@ -124,6 +157,13 @@ pub fn outcome(revision: Revision, group: Group) -> Outcome {
     }
   }
 
+  // A group that has a clear winner gets it, wherever it's listed, and a tie offers just the
+  // leaders.
+  claim every name in revision.names { (result.winner() == name) == wins(revision, group, name) }
+  claim if result is :tied(offered) {
+    offered.size >= 2 and every name: Name { offered.has(name) == leads(revision, group, name) }
+  }
+
   // A species is only named once its genus is, and if no other there has won the same epithet.
   claim if result is :named(accepted) and group is :species(_) {
     genus_above(revision, group) is not none
@@ -164,13 +204,75 @@ pub proof fn no_two_groups_share_a_name(revision: Revision, one: Group, other: G
   prove namesake(revision, one, a.winner) is none
 }
 
+pub proof fn genus_above_is_its_winner(revision: Revision, group: Group) {
+  claim if revision.parent(group) is some(genus) {
+    every name: Name {
+      (genus_above(revision, group) == name) == wins(revision, genus, name)
+    }
+  }
+
+  genus = revision.parent(group) else return
+  prove genus_above(revision, genus) is none
+  prove every name: Name {
+    (genus_above(revision, group) == name) == (verdict(revision, genus) == :won_by(name))
+  }
+}
+
+pub proof fn some_name_leads(revision: Revision, group: Group, name: Name) {
+  require is_eligible(revision, group, name)
+  claim any leader in revision.names {
+    leads(revision, group, leader) and (leader == name or priority.outranks(leader, name))
+  }
+
+  candidates = eligible(revision, group, genus_above(revision, group))
+  prove every it: Name { candidates.has(it) == is_eligible(revision, group, it) }
+  priority.some_name_leads(candidates, name)
+}
+
 fn verdict(revision: Revision, group: Group) -> priority.Verdict {
-  priority.decide(eligible(revision, group, genus_above(revision, group)), revision.rulings)
+  claim every name: Name { (result == :won_by(name)) == wins(revision, group, name) }
+  claim if result is :tied(offered) {
+    offered.size >= 2 and every name: Name { offered.has(name) == leads(revision, group, name) }
+  }
+
+  candidates = eligible(revision, group, genus_above(revision, group))
+  prove every name: Name { candidates.has(name) == is_eligible(revision, group, name) }
+  prove every name: Name {
+    leads(revision, group, name)
+      == (candidates.has(name) and every rival in candidates { not priority.outranks(rival, name) })
+  }
+
+  prove every a in candidates {
+    every b in candidates { a.id != b.id or a == b }
+  }
+
+  found = priority.decide(candidates, revision.rulings)
+  prove if found is :won_by(winner) { leads(revision, group, winner) }
+  prove if found is :won_by(winner) { wins(revision, group, winner) }
+  prove if found is :tied(offered) {
+    every name: Name { offered.has(name) == leads(revision, group, name) }
+  }
+
+  prove if found is :tied(_) {
+    every name: Name { not wins(revision, group, name) }
+  }
+
+  prove every a: Name {
+    every b: Name {
+      if wins(revision, group, a) and wins(revision, group, b) { a == b }
+    }
+  }
+
+  found
 }
 
 // The names that are level at the top, whether or not the botanist has chosen among them.
 pub fn front_runners(revision: Revision, group: Group) -> List<Name> {
-  priority.front_runners(eligible(revision, group, genus_above(revision, group)))
+  claim every name: Name { result.has(name) == leads(revision, group, name) }
+
+  candidates = eligible(revision, group, genus_above(revision, group))
+  prove every name: Name { candidates.has(name) == is_eligible(revision, group, name) }
+  priority.front_runners(candidates)
 }
 
 // A name with the same epithet that has won another species of the same genus.

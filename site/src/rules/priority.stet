@@ -21,6 +21,11 @@ fn is_protected(name: Name) -> Bool { name.standing == :protected }
 
 // The candidates that no other outranks. If there are several, the rule can't choose among them.
 pub fn front_runners(candidates: [Name]) -> List<Name> {
+  claim every name: Name {
+    result.has(name)
+      == (candidates.has(name) and every rival in candidates { not outranks(rival, name) })
+  }
+
   candidates.filter(name => not candidates.any(rival => outranks(rival, name)))
 }
 
@@ -105,7 +110,7 @@ pub fn decide(candidates: [Name], rulings: [Ruling]) -> Verdict {
 }
 
 // Whether a candidate that nothing outranks is this name, or outranks it.
-spec fn is_led(candidates: [Name], name: Name) -> Bool {
+pub spec fn is_led(candidates: [Name], name: Name) -> Bool {
   any leader in candidates {
     (leader == name or outranks(leader, name))
       and every rival in candidates { not outranks(rival, leader) }
@@ -113,7 +118,7 @@ spec fn is_led(candidates: [Name], name: Name) -> Bool {
 }
 
 // Names can't outrank each other in a circle, which would leave none in front.
-proof fn some_name_leads(candidates: [Name], name: Name) {
+pub proof fn some_name_leads(candidates: [Name], name: Name) {
   require candidates.has(name)
   claim is_led(candidates, name)
   decreases (if is_protected(name) { 0 } else { 1 }, name.date.earliest())
