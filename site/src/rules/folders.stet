@@ -1,6 +1,6 @@
 // The work that would bring the herbarium's folders into line with the revision.
 import ./revision { Revision }
-import ./specimens { Specimen }
+import ./specimens { Sheet, Specimen }
 import ./taxa
 
 // Sheets that lie in the folder `from`, and belong under `to`. `from` is empty if they're unfiled.
@@ -52,9 +52,26 @@ fn is_whole_folder(revision: Revision, batch: Batch) -> Bool {
 
 // The revision once every job has been done.
 pub fn refiled(revision: Revision) -> Revision {
+  claim differs_only_in_folders(revision, result)
+
   var done = copy revision
-  for batch in misfiled(revision) { done.refile(batch.sheets.map(it => it.id), batch.to) }
+  for batch in misfiled(revision) {
+    invariant differs_only_in_folders(revision, done)
+
+    done.refile(batch.sheets.map(it => it.id), batch.to)
+  }
+
   done
+}
+
+spec fn differs_only_in_folders(before: Revision, after: Revision) -> Bool {
+  after.names == before.names
+    and after.rulings == before.rulings
+    and after.specimens.size == before.specimens.size
+    and every at, was in before.specimens {
+      now = after.specimens[at]
+      now == Specimen { ..was, sheet: Sheet { ..was.sheet, folder: now.sheet.folder } }
+    }
 }
 
 // The sheets that have no name to be filed under.

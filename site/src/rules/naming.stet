@@ -164,6 +164,26 @@ pub fn outcome(revision: Revision, group: Group) -> Outcome {
     offered.size >= 2 and every name: Name { offered.has(name) == leads(revision, group, name) }
   }
 
+  claim (result is :no_type | :none_eligible)
+    == every name in revision.names { not is_eligible(revision, group, name) }
+
+  // Only a species waits for its genus, and only while that has no name.
+  claim (result is :needs_genus(_))
+    == (result.winner() is not none
+      and group is :species(_)
+      and genus_above(revision, group) is none)
+  claim if result is :contested(winner, rival) {
+    group is :species(_) and namesake(revision, group, winner) == rival
+  }
+
+  // A pairing is new exactly when no name that was entered is spelled that way.
+  claim if result is :named(accepted) {
+    every name: Name {
+      (accepted.entered == name)
+        == (revision.names.has(name) and name.spelling == accepted.spelling)
+    }
+  }
+
   // A species is only named once its genus is, and if no other there has won the same epithet.
   claim if result is :named(accepted) and group is :species(_) {
     genus_above(revision, group) is not none
@@ -202,6 +222,49 @@ pub proof fn no_two_groups_share_a_name(revision: Revision, one: Group, other: G
 
   // A second species there with this epithet would have been found as a namesake.
   prove namesake(revision, one, a.winner) is none
+}
+
+pub proof fn a_species_takes_its_first_word_from_its_genus(
+  revision: Revision,
+  species: Group,
+  genus: Group,
+) {
+  require revision.parent(species) == genus
+
+  spec above = outcome(revision, genus)
+  claim if outcome(revision, species) is :named(accepted) {
+    above is :named(it) and it.spelling.genus == accepted.spelling.genus
+  }
+
+  claim if outcome(revision, species) is :needs_genus(_) { above is not :named(_) }
+
+  genus_above_is_its_winner(revision, species)
+}
+
+pub proof fn a_contest_is_between_two_winners(revision: Revision, group: Group) {
+  claim if outcome(revision, group) is :contested(winner, rival) {
+    home(revision, rival) is some(other)
+      and other != group
+      and revision.parent(other) == revision.parent(group)
+      and outcome(revision, other).winner() == rival
+      and rival.spelling.epithet == winner.spelling.epithet
+  }
+
+  // It's never over a name that has been entered, so entering the name ends it.
+  claim if outcome(revision, group) is :contested(winner, _)
+      and genus_above(revision, group) is some(genus) {
+    every name in revision.names {
+      name.spelling.genus != genus.spelling.genus
+        or name.spelling.epithet != winner.spelling.epithet
+    }
+  }
+
+  :contested(winner, rival) = outcome(revision, group) else return
+  other = home(revision, rival) else return
+  prove wins(revision, group, winner) and wins(revision, other, rival)
+  prove is_eligible(revision, group, winner) and is_eligible(revision, other, rival)
+  prove genus_above(revision, group) == genus_above(revision, other)
+  prove winner.type_specimen != rival.type_specimen
 }
 
 pub proof fn genus_above_is_its_winner(revision: Revision, group: Group) {
