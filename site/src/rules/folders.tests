@@ -1,6 +1,6 @@
 import ./example { lanternworts }
 import ./helpers { joined, lumped, split, transferred }
-import ./worlds { random_world }
+import ./worlds { random_world, revision_of }
 
 fn told(it: Revision) -> List<Text> { jobs(it).map(job => job.text()) }
 
@@ -60,7 +60,7 @@ fn carry_out(edit cabinet: Cabinet, job: Job) {
 }
 
 test "a curator who does the jobs in order leaves every sheet under its name" (seed: u32) {
-  it = random_world(seed).revision()
+  it = revision_of(random_world(seed))
   var cabinet: Cabinet = Map()
   for specimen in it.specimens {
     cabinet.get_or_insert(specimen.sheet.folder, []).push(specimen.sheet.label)

@@ -1,70 +1,103 @@
 // The rules as README.md gives them, written again without any of the page's code.
-import ./checklist
-import ./worlds { PlainName, World, random_world }
+import ./names { Standing }
 
-fn World.place(self, name: PlainName) -> (Int, Int)? { @sheets[name.sheet].place }
+// A sheet's label is its position. `place` is its genus's number, and its species' within that.
+pub data PlainSheet { place: (Int, Int)?, folder: Text }
+pub data PlainName { genus: Text, epithet: Text, date: Text, sheet: Int, standing: Standing }
 
-fn first_of(names: [PlainName]) -> PlainName? {
-  usable = names.filter(it => it.standing != :rejected)
-  ranked = usable.sorted_by(it => (it.standing != :protected, it.year))
-  if ranked is [a, b, ..] and (a.standing, a.year) == (b.standing, b.year) {
-    none
-  } else {
-    ranked.first()
-  }
+// In a ruling, the first name was chosen over the second.
+pub data World {
+  sheets: List<PlainSheet>,
+  names: List<PlainName>,
+  rulings: List<(Text, Text)> = [],
 }
 
-fn World.genus_name(self, genus: Int) -> Text? {
-  first_of(@names.filter(it => it.epithet == "" and @place(it)?.0 == genus))?.genus
+pub fn PlainName.text(self) -> Text { "{@genus} {@epithet}".trim() }
+
+// A group is a rank, and any one of its sheets.
+pub type Rank = genus | species
+
+pub fn World.mates(self, rank: Rank, sheet: Int) -> List<Int> {
+  place = @sheets[sheet].place else return []
+  List.filled_by(@sheets.size, at => at).filter(at => {
+    if rank == :genus { @sheets[at].place?.0 == place.0 } else { @sheets[at].place == place }
+  })
 }
 
-fn World.wanted_name(self, place: (Int, Int)) -> Text? {
-  genus = try @genus_name(place.0)
-  here = @names.filter(it => it.epithet != "" and @place(it) == place)
+// Each group, by its first sheet.
+pub fn World.groups(self) -> List<(Rank, Int)> {
+  all = Rank.all.flat_map(rank => List.filled_by(@sheets.size, at => (rank, at)))
+  all.filter(((rank, at)) => @mates(rank, at).first() == at)
+}
+
+// Dates sort as they're typed, and one overlaps another that starts with it.
+fn beats(one: PlainName, other: PlainName) -> Bool {
+  if one.standing != other.standing { return one.standing == :protected }
+  one.date < other.date and not other.date.starts_with(one.date)
+}
+
+fn PlainName.rank(self) -> Rank {
+  if @epithet == "" { :genus } else { :species }
+}
+
+pub fn World.leaders(self, rank: Rank, sheet: Int) -> List<PlainName> {
+  genus = if rank == :species { @name_of(:genus, sheet) } else { none }
+  here = @names.filter(it => it.rank() == rank and @mates(rank, sheet).has(it.sheet))
   free = here.filter(name => {
-    same = @names.filter(it => it.text() == "{genus} {name.epithet}")
-    same.all(it => it.sheet == name.sheet and it.standing != :rejected)
+    same = @names.filter(it => it.genus == genus and it.epithet == name.epithet)
+    (same + [name]).all(it => it.sheet == name.sheet and it.standing != :rejected)
   })
 
-  "{genus} {(try first_of(free)).epithet}"
+  free.filter(name => free.all(rival => not beats(rival, name)))
 }
 
-fn World.species_name(self, place: (Int, Int)) -> Text? {
-  wanted = try @wanted_name(place)
-  if [0, 1, 2].count(species => @wanted_name((place.0, species)) == wanted) > 1 {
-    none
-  } else {
-    wanted
+pub fn World.winner(self, rank: Rank, sheet: Int) -> PlainName? {
+  level = @leaders(rank, sheet)
+  level.first_where(
+    name => level.count(it => @rulings.has((name.text(), it.text()))) == level.size - 1
+  )
+}
+
+pub fn World.name_of(self, rank: Rank, sheet: Int) -> Text? {
+  won = try @winner(rank, sheet)
+  if rank == :genus { return won.genus }
+  cousins = @mates(:genus, sheet).filter(at => not @mates(:species, sheet).has(at))
+  if cousins.any(at => @winner(:species, at)?.epithet == won.epithet) { return none }
+  "{try @name_of(:genus, sheet)} {won.epithet}"
+}
+
+// The group's name, or why it has none.
+pub fn World.state(self, rank: Rank, sheet: Int) -> Text {
+  if @name_of(rank, sheet) is some(name) { return name }
+  if @winner(rank, sheet) is not none {
+    return if @name_of(:genus, sheet) is none { "needs genus" } else { "contested" }
   }
+
+  level = @leaders(rank, sheet).map(it => it.text())
+  if not level.is_empty() { return "tied {level.sorted().join(", ")}" }
+  has_type = @names.any(it => it.rank() == rank and @mates(rank, sheet).has(it.sheet))
+  if has_type { "none eligible" } else { "no type" }
 }
 
-fn World.fate(self, name: PlainName) -> Text {
-  place = @place(name) else return "unplaced"
-  found = if name.epithet == "" { @genus_name(place.0) } else { @species_name(place) }
-  accepted = found else return "unplaced"
+pub fn World.fate(self, name: PlainName) -> Text {
+  accepted = @name_of(name.rank(), name.sheet) else return "unplaced, {@why_unplaced(name)}"
   if accepted == name.text() { "accepted" } else { "under {accepted}" }
 }
 
-// A synonym is read as a reader would, by the heading that it's printed under.
-fn read_checklist(world: World) -> List<Text> {
-  var heading = "", found = List<Text>()
-  for line in checklist.lines(world.revision()) {
-    match line {
-      :heading(taxon) => heading = taxon.title()
-      :name(name, :accepted) => {
-        heading = name.spelling.text()
-        found.push("{heading}: accepted")
-      }
-      :name(name, :synonym(_, _)) => found.push("{name.spelling.text()}: under {heading}")
-      :name(name, :unplaced(_)) => found.push("{name.spelling.text()}: unplaced")
-    }
+fn World.why_unplaced(self, name: PlainName) -> Text {
+  if @sheets[name.sheet].place is none { return "type_unsorted" }
+  match @state(name.rank(), name.sheet) {
+    "needs genus" => "no_genus"
+    "contested" => "contested"
+    "none eligible" => "none_eligible"
+    else => "tie"
   }
-
-  found
 }
 
-test "the checklist agrees with a plain model" (seed: u32) {
-  world = random_world(seed)
-  expected = world.names.map(name => "{name.text()}: {world.fate(name)}")
-  expect read_checklist(world).sorted() == expected.sorted()
+pub fn World.new_pairings(self) -> List<Text> {
+  @groups().filter_map(((rank, sheet)) => {
+    name = try @name_of(rank, sheet)
+    if @names.any(it => it.text() == name) { return none }
+    "{name} from {(try @winner(rank, sheet)).text()}"
+  })
 }

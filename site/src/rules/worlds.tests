@@ -1,6 +1,7 @@
 // Small random revisions. They have few spellings and dates, so that ties and clashes are common.
 import random
-import ./helpers { citation, sheet_id }
+import ./helpers { citation, named, sheet_id }
+import ./model { PlainName, PlainSheet, World }
 import ./moves { Move, Target }
 import ./names { Standing }
 import ./revision { Revision }
@@ -9,12 +10,10 @@ import ./specimens { Sheet }
 pub const genus_words: List<Text> = ["Arda", "Bela", "Cora"]
 pub const epithets: List<Text> = ["alba", "nana", "rubra"]
 
-// A sheet's label is its position. `place` is its genus's number, and its species' within that.
-pub data PlainSheet { place: (Int, Int)?, folder: Text }
-pub data PlainName { genus: Text, epithet: Text, year: Int, sheet: Int, standing: Standing }
-pub data World { sheets: List<PlainSheet>, names: List<PlainName> }
-
-pub fn PlainName.text(self) -> Text { "{@genus} {@epithet}".trim() }
+const typed_dates: List<Text> = [
+  "1800", "1800-12-31", "1801", "1801", "1801-01-01", "1801-01", "1801-02", "1801-02-28", "1802",
+  "1803",
+]
 
 pub fn random_world(seed: u32) -> World {
   var dice = random.new(seed), world = World { sheets: [], names: [] }
@@ -32,14 +31,18 @@ pub fn random_world(seed: u32) -> World {
   for genus in genus_words {
     for epithet in epithets + [""] {
       if dice.below(5) < (if epithet == "" { 1 } else { 3 }) { continue }
-      standing: Standing = match dice.below(8) {
-        0 => :rejected
-        1 | 2 => :protected
-        else => :ordinary
-      }
-
       sheet = dice.below(world.sheets.size)
-      world.names.push(PlainName { genus, epithet, year: 1800 + dice.below(4), sheet, standing })
+      world.names.push(random_name(edit dice, genus, epithet, sheet))
+    }
+  }
+
+  for at, one in world.names {
+    for other in world.names[..at] {
+      match dice.below(6) {
+        0 => world.rulings.push((one.text(), other.text()))
+        1 => world.rulings.push((other.text(), one.text()))
+        else => {}
+      }
     }
   }
 
@@ -47,19 +50,31 @@ pub fn random_world(seed: u32) -> World {
   world
 }
 
-// Builds the world by the same calls that the page makes.
-pub fn World.revision(self) -> Revision {
-  var made = Revision()
-  for at, sheet in @sheets {
-    id = made.add_specimen(Sheet { label: "{at}", folder: sheet.folder })
-    made.apply(Move { load: :sheets([id]), target: @target(made, at) })
+pub fn random_name(edit dice: random.Rng, genus: Str, epithet: Str, sheet: Int) -> PlainName {
+  standing: Standing = match dice.below(8) {
+    0 => :rejected
+    1 | 2 => :protected
+    else => :ordinary
   }
 
-  for name in @names {
-    made.add_name(
-      citation(name.text(), "{name.year}", name.standing),
-      sheet_id(made, "{name.sheet}"),
-    )
+  PlainName { genus, epithet, date: typed_dates[dice.below(typed_dates.size)], sheet, standing }
+}
+
+// Builds the world by the same calls that the page makes.
+pub fn revision_of(world: World) -> Revision {
+  var made = Revision()
+  for at, sheet in world.sheets {
+    id = made.add_specimen(Sheet { label: "{at}", folder: sheet.folder })
+    made.apply(Move { load: :sheets([id]), target: world.target(made, at) })
+  }
+
+  for name in world.names {
+    made.add_name(citation(name.text(), name.date, name.standing), sheet_id(made, "{name.sheet}"))
+  }
+
+  for (chosen, over) in world.rulings {
+    pair = [named(made, chosen).id, named(made, over).id]
+    made.settle_tie(pair[0], pair)
   }
 
   made

@@ -1,0 +1,212 @@
+// A botanist works at random on a revision and on the plain model, and the two have to agree.
+import json
+import random
+import ./checklist { Totals }
+import ./effects
+import ./helpers { citation, genus_of, named, sheet_id, species_of }
+import ./model { Rank, World }
+import ./moves { Load, Move, Target }
+import ./revision { Revision }
+import ./specimens { Group }
+import ./taxa { Taxon }
+import ./worlds { epithets, genus_words, random_name, random_world, revision_of }
+
+const steps_in_a_session = 8
+
+type Session { world: World, revision: Revision, dice: random.Rng, unused_number: Int = 10 }
+
+fn Session.new(seed: u32) -> Session {
+  world = random_world(seed)
+  Session { world, revision: revision_of(world), dice: random.new(~seed) }
+}
+
+fn Session.step(edit self) {
+  match @dice.below(6) {
+    0 => @edit_a_name()
+    1 | 2 => @rule_on_a_tie()
+    else => @make_a_move()
+  }
+}
+
+fn Session.group(self, rank: Rank, sheet: Int) -> Group {
+  if rank == :genus { genus_of(@revision, "{sheet}") } else { species_of(@revision, "{sheet}") }
+}
+
+// Some loose sheets or a whole group, and the numbers of those sheets.
+fn Session.pick_up(edit self) -> (Load, List<Int>) {
+  groups = @world.groups()
+  if groups.get(@dice.below(2 * groups.size + 1)) is some((rank, sheet)) {
+    return (:whole(@group(rank, sheet)), @world.mates(rank, sheet))
+  }
+
+  var carried = List<Int>()
+  for _ in 0..=@dice.below(3) { carried.push(@dice.below(@world.sheets.size)) }
+  (:sheets(carried.map(at => sheet_id(@revision, "{at}"))), carried)
+}
+
+fn Session.make_a_move(edit self) {
+  (load, carried) = @pick_up()
+  groups = @world.groups()
+  choice = @dice.below(groups.size + 2)
+  (rank, sheet) = groups.get(choice) else (Rank.genus, 0)
+  target: Target = match choice - groups.size {
+    0 => :new_genus
+    1 => :unsorted
+    else => :into(@group(rank, sheet))
+  }
+
+  before = copy @world
+  there = before.sheets[sheet].place
+  for at in carried {
+    // A species that stays whole is numbered afresh, by its first sheet.
+    species = @unused_number + if load is :whole(_) { before.mates(:species, at)[0] } else { 0 }
+    @world.sheets[at].place = match target {
+      :unsorted => none
+      :new_genus => (@unused_number, species)
+      :into(:genus(_)) => there.map(place => (place.0, species))
+      :into(:species(_)) => there
+    }
+  }
+
+  @unused_number += before.sheets.size
+  moved = @revision.after(Move { load, target }) else return
+
+  // The forecast tells of just the names whose fate changes.
+  told = effects.between(@revision, moved).filter_map(effect => effect.subject?.text())
+  changed = before.names.filter(name => before.fate(name) != @world.fate(name))
+  expect told.sorted() == changed.map(name => name.text()).sorted()
+  @revision = moved
+}
+
+// Settles a tie that's open, or reopens one that's settled.
+fn Session.rule_on_a_tie(edit self) {
+  ties = @world.groups().filter(((rank, sheet)) => @world.leaders(rank, sheet).size > 1)
+  if ties.is_empty() { return @make_a_move() }
+  (rank, sheet) = ties[@dice.below(ties.size)]
+  level = @world.leaders(rank, sheet).map(name => name.text())
+  ids = level.map(text => named(@revision, text).id)
+  if @world.winner(rank, sheet) is not none {
+    @world.rulings.retain(((chosen, over)) => not level.has(chosen) or not level.has(over))
+    @revision.reopen_tie(ids)
+    return
+  }
+
+  at = @dice.below(level.size)
+  @world.rulings.retain(((chosen, over)) => over != level[at] or not level.has(chosen))
+  for over in level {
+    if over != level[at] { @world.rulings.push((level[at], over)) }
+  }
+
+  @revision.settle_tie(ids[at], ids)
+}
+
+// Enters a name, or if it's there already, corrects or deletes it.
+fn Session.edit_a_name(edit self) {
+  (genus, epithet) = (genus_words[@dice.below(3)], epithets.get(@dice.below(4)) else "")
+  sheet = @dice.below(@world.sheets.size)
+  name = random_name(edit @dice, genus, epithet, sheet)
+  (text, cited) = (name.text(), citation(name.text(), name.date, name.standing))
+  at = @world.names.find_where(it => it.text() == text) else {
+    @world.names.push(name)
+    @revision.add_name(cited, sheet_id(@revision, "{sheet}"))
+    return
+  }
+
+  id = named(@revision, text).id
+  if @dice.below(3) == 0 {
+    @world.names.remove(at)
+    @world.rulings.retain(((chosen, over)) => chosen != text and over != text)
+    @revision.remove_name(id)
+  } else {
+    (@world.names[at].date, @world.names[at].standing) = (name.date, name.standing)
+    @revision.correct_name(id, cited)
+  }
+}
+
+fn state_of(taxon: Taxon) -> Text {
+  match taxon.outcome {
+    :named(_) => taxon.title()
+    :tied(offered) => "tied {offered.map(it => it.spelling.text()).sorted().join(", ")}"
+    :needs_genus(_) => "needs genus"
+    :contested(_, _) => "contested"
+    :none_eligible => "none eligible"
+    :no_type => "no type"
+  }
+}
+
+fn Session.compare_groups(self) {
+  shown = taxa.all(@revision).map(taxon => {
+    "{taxon.group.rank()} {taxon.members.map(it => it.sheet.label).join(" ")}: {state_of(taxon)}"
+  })
+
+  expected = @world.groups().map(((rank, sheet)) => {
+    "{rank.name} {@world.mates(rank, sheet).map(at => "{at}").join(" ")}: {@world.state(rank, sheet)}"
+  })
+
+  expect shown.sorted() == expected.sorted()
+}
+
+// A synonym is read as a reader would, by the heading that it's printed under.
+fn Session.compare_checklist(self) {
+  lines = checklist.lines(@revision)
+  var headings = List<Text>(), genus = "", found = List<Text>()
+  for line in lines {
+    match line {
+      :heading(taxon) => headings.push(taxon.title())
+      :name(name, :accepted) => {
+        headings.push(name.spelling.text())
+        found.push("{name.spelling.text()}: accepted")
+        expect name.is_genus() or name.spelling.genus == genus
+      }
+      :name(name, :synonym(_, _)) =>
+        found.push("{name.spelling.text()}: under {headings.last() else ""}")
+      :name(name, :unplaced(why)) => found.push("{name.spelling.text()}: unplaced, {why.name}")
+    }
+
+    if line.is_genus() { genus = headings.last() else "" }
+  }
+
+  expect found.sorted() == @world.names.map(name => "{name.text()}: {@world.fate(name)}").sorted()
+  expect Set.of(headings).size == headings.size and headings.size == @world.groups().size
+  expect checklist.totals(lines) == Totals {
+    accepted: found.count(it => it.ends_with(": accepted")),
+    synonyms: found.count(it => it.contains(": under")),
+    unplaced: found.count(it => it.contains(": unplaced")),
+  }
+}
+
+fn Session.compare(self) {
+  @compare_groups()
+  @compare_checklist()
+  pairings = taxa.new_pairings(taxa.species(@revision))
+  expect pairings.map(it => "{it.spelling.text()} from {it.winner.spelling.text()}")
+    == @world.new_pairings().sorted()
+}
+
+test "the groups, checklist and pairings agree with a plain model after each step" (seed: u32) {
+  set_time_limit(120s)
+  var session = Session(seed)
+  session.compare()
+  for _ in 0..steps_in_a_session {
+    session.step()
+    session.compare()
+  }
+
+  expect json.try_decode<Revision>(json.encode(session.revision)) == session.revision
+}
+
+test "the first sessions meet every state that a group can be in" {
+  set_time_limit(120s)
+  var met = List<Text>()
+  for seed in 0..60 {
+    var session = Session(u32(seed))
+    for _ in 0..steps_in_a_session {
+      session.step()
+      session.compare_groups()
+      met += taxa.all(session.revision).map(state_of) + session.world.new_pairings()
+    }
+  }
+
+  kinds = ["tied", "needs genus", "contested", "none eligible", "no type", " from "]
+  expect kinds.filter(kind => not met.any(it => it.contains(kind))) == []
+}
