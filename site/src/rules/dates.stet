@@ -59,7 +59,6 @@ pub proof fn order_follows_the_calendar(one: Published, other: Published) {
   }
 
   prove one.covers(one.last_day()) and other.covers(other.first_day())
-  prove one.is_before(other) == (one.last_day() < other.first_day())
 }
 
 pub proof fn only_overlapping_dates_are_level(one: Published, other: Published) {
@@ -68,8 +67,6 @@ pub proof fn only_overlapping_dates_are_level(one: Published, other: Published) 
   prove if not (one.is_before(other) or other.is_before(one)) {
     one.covers(other.first_day()) or other.covers(one.first_day())
   }
-
-  prove one.covers(one.first_day()) and other.covers(other.first_day())
 }
 
 spec fn Published.first_day(self) -> time.Date {

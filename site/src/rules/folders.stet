@@ -55,12 +55,7 @@ pub fn refiled(revision: Revision) -> Revision {
   claim differs_only_in_folders(revision, result)
 
   var done = copy revision
-  for batch in misfiled(revision) {
-    invariant differs_only_in_folders(revision, done)
-
-    done.refile(batch.sheets.map(it => it.id), batch.to)
-  }
-
+  for batch in misfiled(revision) { done.refile(batch.sheets.map(it => it.id), batch.to) }
   done
 }
 

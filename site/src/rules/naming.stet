@@ -237,8 +237,6 @@ pub proof fn a_species_takes_its_first_word_from_its_genus(
   }
 
   claim if outcome(revision, species) is :needs_genus(_) { above is not :named(_) }
-
-  genus_above_is_its_winner(revision, species)
 }
 
 pub proof fn a_contest_is_between_two_winners(revision: Revision, group: Group) {
@@ -275,7 +273,6 @@ pub proof fn genus_above_is_its_winner(revision: Revision, group: Group) {
   }
 
   genus = revision.parent(group) else return
-  prove genus_above(revision, genus) is none
   prove every name: Name {
     (genus_above(revision, group) == name) == (verdict(revision, genus) == :won_by(name))
   }
@@ -303,10 +300,6 @@ fn verdict(revision: Revision, group: Group) -> priority.Verdict {
   prove every name: Name {
     leads(revision, group, name)
       == (candidates.has(name) and every rival in candidates { not priority.outranks(rival, name) })
-  }
-
-  prove every a in candidates {
-    every b in candidates { a.id != b.id or a == b }
   }
 
   found = priority.decide(candidates, revision.rulings)

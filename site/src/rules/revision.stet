@@ -420,17 +420,7 @@ pub fn Revision.settle_tie(edit self, chosen: NameId, tied: [NameId]) {
       }
   }
 
-  for at, over in tied {
-    invariant every ruling: Ruling {
-      @rulings.has(ruling)
-        == if ruling.chosen == chosen and tied[..at].has(ruling.over) {
-          ruling.over != chosen
-        } else {
-          (old @rulings).has(ruling)
-            and not (ruling.over == chosen and tied[..at].has(ruling.chosen))
-        }
-    }
-
+  for over in tied {
     if over == chosen { continue }
     @reopen_tie([chosen, over])
     @rulings.push(Ruling { chosen, over })

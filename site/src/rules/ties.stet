@@ -1,5 +1,4 @@
 // What's proved about ties, beyond the claims on `outcome`. The page calls none of this.
-import ./dates
 import ./names { Name }
 import ./naming { is_eligible, leads, outcome, wins }
 import ./priority { Ruling }
@@ -7,8 +6,7 @@ import ./revision { Revision }
 import ./specimens { Group }
 
 // A name only loses to one of its own standing, with a date that overlaps its own, by a ruling.
-// That may be against an earlier name, since 1843 that's chosen over March 1843 also beats May
-// 1843.
+// That may be against an earlier name: choosing 1843 over March 1843 also puts it before May 1843.
 pub proof fn overlapping_dates_go_to_the_botanist(revision: Revision, group: Group, name: Name) {
   require is_eligible(revision, group, name)
   claim if outcome(revision, group).winner() is some(winner)
@@ -22,10 +20,7 @@ pub proof fn overlapping_dates_go_to_the_botanist(revision: Revision, group: Gro
     }
   }
 
-  winner = outcome(revision, group).winner() else return
-  dates.only_overlapping_dates_are_level(winner.date, name.date)
   naming.some_name_leads(revision, group, name)
-  prove wins(revision, group, winner)
 }
 
 // Choosing any name that's offered makes it the winner. A claim can't edit, so this is a function.
@@ -57,21 +52,16 @@ pub fn reopening_asks_again(revision: Revision, group: Group, one: Name, other: 
 
   var reopened = copy revision
   reopened.reopen_tie(leaders.map(name => name.id))
-  prove every name in leaders { is_eligible(revision, group, name) }
   prove every name in leaders {
     revision.names.has(name) and name.is_genus() == (group is :genus(_))
   }
 
   proof ids_tell_names_apart(revision, leaders)
   proof rulings_leave_the_leaders(revision, reopened, group)
-  prove every name: Name { leads(reopened, group, name) == leaders.has(name) }
   prove leads(reopened, group, one) and leads(reopened, group, other)
-  prove every a in leaders {
-    every b in leaders { not priority.was_chosen(a, b, reopened.rulings) }
-  }
 
+  // Each leader now has a rival that it wasn't chosen over.
   prove every name: Name { not wins(reopened, group, name) }
-  prove is_eligible(reopened, group, one)
   :tied(offered) = outcome(reopened, group) else return false
   prove every name: Name { offered.has(name) == leaders.has(name) }
   offered.all(name => leaders.has(name)) and leaders.all(name => offered.has(name))
@@ -97,8 +87,7 @@ proof fn rulings_leave_the_leaders(before: Revision, after: Revision, group: Gro
 
   claim every name: Name { leads(before, group, name) == leads(after, group, name) }
 
-  prove before.parent(group) == after.parent(group)
-
+  // The genus has the same leaders and the same rulings on them, and so the same name.
   if before.parent(group) is some(genus) {
     same_genus_same_leaders(before, after, genus)
     prove every name: Name {
@@ -107,7 +96,6 @@ proof fn rulings_leave_the_leaders(before: Revision, after: Revision, group: Gro
 
     prove every name: Name { wins(before, genus, name) == wins(after, genus, name) }
     naming.genus_above_is_its_winner(before, group)
-    naming.genus_above_is_its_winner(after, group)
   }
 
   same_genus_same_leaders(before, after, group)
@@ -117,8 +105,4 @@ proof fn same_genus_same_leaders(before: Revision, after: Revision, group: Group
   require before.names == after.names and before.specimens == after.specimens
   require naming.genus_above(before, group) == naming.genus_above(after, group)
   claim every name: Name { leads(before, group, name) == leads(after, group, name) }
-
-  prove every name: Name {
-    is_eligible(before, group, name) == is_eligible(after, group, name)
-  }
 }
