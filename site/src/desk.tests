@@ -56,6 +56,7 @@ test "a revision outlasts a reload, and Undo can't erase another tab's work" {
 }
 
 test "Undo and Redo can't erase a save that this tab hasn't heard of yet" {
+  set_time_limit(120s)
   button = each("Undo", "Redo")
   tab = open_tab("/")
   lump(tab, "Velmora serrata", "Velmora montana")
@@ -68,6 +69,7 @@ test "Undo and Redo can't erase a save that this tab hasn't heard of yet" {
 }
 
 test "a move builds on a save that this tab hasn't heard of yet" {
+  set_time_limit(120s)
   tab = open_tab("/")
   lump(tab, "Velmora serrata", "Velmora dentata")
   theirs = json.encode(joined(example.lanternworts(), "Fenn 1", "Dray 3"))

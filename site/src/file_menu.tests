@@ -70,6 +70,15 @@ test "a damaged file or save is reported, and changes nothing" {
   expect tab.is_visible("Your saved revision couldn't be read, so this is the example.")
 }
 
+test "a save that repeats a label is refused, and is set aside before it's written over" {
+  tab = open_tab("/")
+  edited = json.encode(example.lanternworts()).replace("Merrow 77", "Ashby 12")
+  tab.store(:unsent, "revision", edited)
+  expect tab.is_visible("Your saved revision couldn't be read, so this is the example.")
+  move_sheets(tab, ["Ito 88"], ["To Unsorted"])
+  expect tab.stored(:unsent, "revision.unread") == edited
+}
+
 test "a revision can be built from nothing" {
   set_time_limit(120s)
   tab = open_tab("/")

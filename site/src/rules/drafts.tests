@@ -1,4 +1,6 @@
 import json
+import ./example { lanternworts }
+import ./helpers { citation, named, sheet_id, species_of, split, transferred }
 
 test "any sheet that the form accepts can be saved, read back and made a type" (typed: Sheet) {
   sheet = tidied(typed) catch _ {
@@ -13,3 +15,18 @@ test "any sheet that the form accepts can be saved, read back and made a type" (
 }
 
 expect tidied(Sheet { label: "\u{a0}Ito 1\t" }).label == "Ito 1"
+
+test "the form for a contested pairing starts with the type of the name that it's based on" {
+  var it = transferred(split(lanternworts(), ["Ito 145", "Ito 152"]), "Varga 19", "Ashby 12")
+  it.add_name(citation("Brumella elegans", "1950"), sheet_id(it, "Ito 152"))
+  contested = taxa.taxon(it, species_of(it, "Ito 145"))
+  expect contested.outcome is :contested(_, _)
+  expect NameDraft.for_taxon(it, contested, 2027).type_label == "Ito 152"
+}
+
+test "a name that's opened for editing and saved untouched is the same name" {
+  var it = lanternworts()
+  cited = citation("Velmora uva-ursi", each("0999", "1843-05", "1844-02-29"), each(Standing.all))
+  it.add_name(cited, sheet_id(it, "Ito 88"))
+  expect NameDraft.of_name(it, named(it, "Velmora uva-ursi")).citation() == cited
+}

@@ -83,6 +83,15 @@ test "a file only reads if each name is spelled as the form would spell it" {
   }
 }
 
+test "a file doesn't read if it would reuse an id, or has a species in two genera" {
+  expect reads_with(`"next_id":42`, `"next_id":43`)
+  expect not reads_with(`"next_id":42`, `"next_id":41`)
+  expect not reads_with(`"id":3,`, each(`"id":4,`, `"id":42,`))
+  expect not reads_with(`"id":41,`, `"id":40,`)
+  expect not reads_with(`"species":8}`, `"species":42}`)
+  expect not reads_with(`5,"species":5}},{"id":2,`, `6,"species":5}},{"id":2,`)
+}
+
 test "a file with rulings both ways between two names doesn't read" {
   it = lanternworts()
   (serrata, dentata) = (named(it, "Velmora serrata").id, named(it, "Velmora dentata").id)
