@@ -1,5 +1,5 @@
 import ./example { lanternworts }
-import ./helpers { joined, lumped, moved, species_of, split }
+import ./helpers { citation, joined, lumped, moved, sheet_id, species_of, split }
 
 fn printed(it: Revision) -> Text { lines(it).map(line => line.text()).join("\n") }
 
@@ -33,4 +33,14 @@ test "the checklist has new pairings and unnamed groups in their places, and unp
     ? Velmora serrata Lund, 1843 [waiting for you to settle a tie]
     """
   expect totals(lines(it)) == Totals { accepted: 5, synonyms: 7, unplaced: 3 }
+}
+
+test "synonyms of one year go by their months and days" {
+  var it = lanternworts()
+  for (genus, date) in [("Arda", "1950-10"), ("Bela", "1950-02-11"), ("Cora", "1950-02-03")] {
+    it.add_name(citation(genus, date), sheet_id(it, "Ito 88"))
+  }
+
+  expect lines(it)[..5].filter_map(line => line.entered()?.spelling.text())
+    == ["Quillaria", "Brumella", "Cora", "Bela", "Arda"]
 }

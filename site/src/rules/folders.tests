@@ -73,6 +73,8 @@ test "a curator who does the jobs in order leaves every sheet under its name" (s
     species = specimen.place.map(place => taxa.taxon(it, :species(place.species)))
     folder = species?.outcome.spelling()?.text() else specimen.sheet.folder
     expect cabinet[folder].has(specimen.sheet.label) and done.specimens[at].sheet.folder == folder
+    expect waiting(it).count(sheet => sheet == specimen)
+      == if species?.outcome.spelling() is none { 1 } else { 0 }
   }
 
   expect cabinet.all((folder, sheets) => folder == "" or not sheets.is_empty())

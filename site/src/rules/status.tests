@@ -50,3 +50,11 @@ test "a name that was never offered in a tie isn't said to have lost it" {
   it.settle_tie(tied[0], tied)
   expect fate(it, "Velmora tarda") == "= Velmora serrata: published later"
 }
+
+test "a shared type alone isn't another pairing, and a rejected pairing is named as the obstacle" {
+  var it = transferred(marked(lanternworts(), "Velmora rosea", :rejected), "Dray 3", "Ashby 12")
+  it.add_name(citation("Velmora carnea", "1900"), sheet_id(it, "Dray 3"))
+  it.add_name(citation("Velmora rubella", "1910"), sheet_id(it, "Dray 3"))
+  expect fate(it, "Quillaria rosea") == "= Velmora carnea: Velmora rosea is rejected"
+  expect fate(it, "Velmora rubella") == "= Velmora carnea: published later"
+}
