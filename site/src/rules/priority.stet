@@ -13,6 +13,10 @@ pub type Verdict = no_candidate | tied(List<Name>) | won_by(Name)
 
 // A protected name comes before any that isn't, and otherwise the older one comes first.
 pub fn outranks(name: Name, rival: Name) -> Bool {
+  claim if name.standing == rival.standing { result == name.date.is_before(rival.date) }
+  claim if name.standing == :protected and rival.standing == :ordinary { result }
+  claim if name.standing == :ordinary and rival.standing == :protected { not result }
+
   if is_protected(name) != is_protected(rival) { return is_protected(name) }
   name.date.is_before(rival.date)
 }
