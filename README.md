@@ -31,40 +31,73 @@ It's written in Stet, whose pages are experimental, and has only been tried in C
 This is far simpler than the real Code of nomenclature. These were our choices, and are open to question.
 
 - A name whose epithet lives on in another genus is listed as a synonym of that pairing.
-- A date is a year, a month or a day. Dates that overlap, such as 1843 and May 1843, are tied.
-- A choice between tied names holds whenever they meet again. A third tied name asks afresh.
+- A date is a year, a month or a day. Dates that overlap, such as 1843 and May 1843, are tied. A tie only offers the names that no other beats, so of 1843, March 1843 and May 1843, it offers the first two.
+- A choice between tied names holds whenever they meet again. A third tied name asks afresh, unless one of the three has already been chosen over both the others.
 - If two species would get the same new pairing, neither does, until you enter it for one of them or reject one of the names.
 - A published pairing competes by its own date, so enter the name that it was based on too.
 - Epithets keep their endings in any genus, and there are no other ranks. Correcting a genus's spelling doesn't respell the species that were published in it.
-- No two names share a spelling, and no two specimens a label. A type can't be deleted before its names, and a group goes when its last sheet leaves.
+- No two names share a spelling, and no two specimens a label. In a label, the capitals A to Z count as small letters, but É and é differ. A type can't be deleted before its names, and a group goes when its last sheet leaves.
 - A sheet stays in its present folder until its species has a name.
+- A file that breaks one of the rules under "Checked as it runs" is refused whole, and not repaired. If the browser's own save does, the page says so and shows the example. At the next change it keeps the old text in its storage, as `revision.unread`.
 
 ## What's proved
 
-These hold for every revision.
+These hold for every revision. They say nothing of a call that panics.
 
-- No move, and no correction of a name, ties a name to another specimen, and every name's type is in the revision.
-- A move loses no specimen, and shifts only those that it carries. If it's to an existing group, they all arrive there. No species is in two genera.
-- A group is said to have no type exactly when it holds none of its own rank. Its name comes from a type that it holds, and a species' first word from a type in its genus. Not even a new pairing can spell a rejected name, or one whose type is elsewhere.
+**Edits** (revision.stet, names.stet)
+
+- No edit ties a name to another specimen, and any method that's added to `Revision` has to prove that too. Every name's type is in the revision. Opening a file, starting over, Undo and Redo replace the whole revision, and aren't edits.
+- Entering, correcting or deleting a name or a specimen changes that one alone, and a deleted name takes its rulings with it. An entry or a correction is refused exactly when its spelling or label is taken, or what it needs has gone. A specimen can be deleted exactly when it isn't a type. A refusal changes nothing.
+- Refiling changes only folders. Settling or reopening a tie changes only the rulings between its names, and a new name starts with none.
+- Each specimen has a label of its own. No two names read the same, even apart from capitals, and no two rulings contradict each other.
+
+**Moves** (revision.stet)
+
+- A move loses no specimen, and shifts only those that it carries. They all arrive in the group that it's to, or in Unsorted. If that group has gone, nothing moves.
+- A new genus has just the sheets that were carried, and so does the species that a split makes.
+- A transfer, or a lump of genera, keeps every species whole and apart. No species is in two genera.
+- A move is turned down exactly when it would leave the same sheets together.
+
+**Names** (dates.stet, priority.stet, naming.stet, checklist.stet)
+
+- One date is earlier than another exactly when all its days come first in the calendar. Neither is earlier exactly when they share a day.
+- A group is said to have no type exactly when it holds none of its own rank. Its name comes from a type that it holds, and a species' first word is the name of its genus. Not even a new pairing can spell a rejected name, or one whose type is elsewhere.
 - No two groups have the same name.
-- A name is eligible exactly as rule 2 says, and a group that has an eligible name has a winner or a tie.
-- No eligible name loses to an ordinary one if it's protected, or to a younger one of the same standing. One with the winner's date and standing only loses by the botanist's ruling. The rule of priority gives no tie when one name outranks all the others.
+- A name is eligible exactly as rule 2 says, and a group has a winner or a tie exactly when it has an eligible name.
+- No eligible name loses to an ordinary one if it's protected, or to a younger one of the same standing.
+- A winner gives its group a name, unless that's a species whose genus has no name, or whose epithet has also won another species of that genus. A pairing is called new exactly when no entered name is spelled that way.
 - The checklist has exactly one line for each entered name, with the status that rule 6 gives it.
+
+**Ties** (naming.stet, ties.stet)
+
+- A tie offers just the eligible names that no other beats. One of those wins exactly when it's alone, or the botanist has chosen it over each of the rest.
+- A name of the winner's standing whose date overlaps the winner's only loses by a ruling, against it or against an eligible name that's earlier still.
+- Choosing any name that's offered makes it the winner, and reopening the tie offers them all again.
+
+**Saving** (app.stet)
+
+- Every handler reads the browser's save again before it calls `desk.show`, which writes it. The proof relies on Stet's experimental model of pages, and wouldn't notice a second way to write. That another tab's work then survives is only tested, and a browser can still lose one of two saves that come within a few milliseconds.
+
+## Checked as it runs
+
+- A file or a save is only read if every name has its type and is spelled as the form would spell it, no label is empty or has a space at either end, no label, spelling or id is repeated, no species is in two genera, and no rulings go both ways.
+- An edit panics if it's given a label or a spelling that's malformed in those ways. The functions that read the forms are proved never to return one.
 
 ## What's only tested
 
-- Reading dates, and telling which of two is the earlier. The proofs about "younger" rest on that.
-- The few lines that say whether a sheet is in a group, which sheets a move carries and whether a name is a genus's. The claims use them as definitions.
-- That a ruling is recorded, settles its tie and can be reopened.
-- The checklist's order, so that each synonym is under its accepted name. That's compared with a separate, plain model on random revisions. Its headings and totals, the list of pairings and the reasons given for each synonym are tested by examples.
-- The folder jobs. A simulated curator does them in order on random revisions, and has to end with each sheet under its name.
-- All that the page draws and does: dragging by mouse and finger, the forecast, menus, keys, forms, undo, files, saving, two tabs at once, and the drawing of threads.
+- Reading and printing dates, and which typed spellings are accepted.
+- The few lines that say whether a sheet is in a group, which sheets a move carries, whether a name is a genus's, and whether a label or a spelling is well formed. The claims use them as definitions.
+- That every group is listed once, that each synonym is under its accepted name, why a name is unplaced, the totals, the list of new pairings, and which names a forecast mentions. These are compared with a separate, plain model after each step of random sessions, which have years, months and days, every kind of move, choices and corrections.
+- The rest of the checklist's order and wording, and the reason given for each synonym, by examples.
+- The folder jobs, and the sheets that wait. A simulated curator does the jobs in order on random revisions, and has to end with each sheet under its name.
+- That a saved revision reads back the same, including one from the page's first version.
+- All that the page draws and does, including which values it hands to the rules: dragging by mouse and finger, the forecast, menus, keys, forms, the buttons of a tie, undo, files, saving, two tabs at once, and the drawing of threads.
 
 One test has 600 specimens and 305 names. At that size, a move took about half a second, and lumping two genera about two.
 
 ## The code
 
-site/src/rules/ has no vars or views. Begin with revision.stet, which is all that's saved, and go on to priority.stet, naming.stet and checklist.stet. In site/src/, desk.stet has the open revision and its history, hand.stet has dragging, and the rest are mostly views.
+site/src/rules/ has no vars or views. Begin with revision.stet, which is all that's saved, and go on to priority.stet, naming.stet and checklist.stet. ties.stet has only proofs. model.tests is the plain model, and sessions.tests compares the page's rules with it. In site/src/, desk.stet has the open revision and its history, hand.stet has dragging, and the rest are mostly views.
 
 The page uses Stet's look, icons, panes, data table, undo, uploads, dialogs, toasts, tabs, menus, tooltips, shortcuts and combobox. Two parts that might have fitted were left:
 
