@@ -2,7 +2,9 @@
 import json
 import test_tabs { BrowserTab, css, open_tab, role }
 import ./rules/example { lanternworts }
-import ./rules/helpers { citation, joined, sheet_id }
+import ./rules/helpers { citation, joined, lumped, marked, named, sheet_id }
+import ./rules/revision { Revision }
+import ./rules/specimens { Sheet }
 import ./steps { lump, name_over, pick }
 
 with test_tabs
@@ -46,4 +48,102 @@ test "folder jobs that were never shown aren't marked as done" {
   tab.store(:unsent, "revision", json.encode(theirs), is_heard: false)
   tab.click("Mark all as done")
   expect tab.texts(css(".jobs li")).has("Relabel “Quillaria rosea” as “Quillaria cordata”.")
+}
+
+// Each thing that can be decided about a part of the revision, and the control that decides it.
+table Decision     | control: Str {
+  enter_name       | "Save"
+  correct_name     | "Save"
+  delete_name      | "Delete"
+  correct_specimen | "Save"
+  delete_specimen  | "Delete"
+  move             | "To Unsorted"
+  choose           | "Choose Velmora serrata"
+  reopen           | "Reopen the tie"
+  finish_jobs      | "Mark all as done"
+}
+
+// A revision with a tie and some folder jobs.
+fn Decision.start(self) -> Revision {
+  var it = joined(lumped(lanternworts(), "Lund 204", "Pardoe 51"), "Fenn 1", "Dray 3")
+  tied = [named(it, "Velmora serrata").id, named(it, "Velmora dentata").id]
+  if self == :reopen { it.settle_tie(tied[0], tied) }
+  it
+}
+
+// Goes as far as the last click.
+fn Decision.prepare(self, tab: BrowserTab, start: Revision) {
+  tab.store(:unsent, "revision", json.encode(start))
+  match self {
+    :enter_name => {
+      tab.click("Ito 88")
+      tab.click("Make it a type…")
+      tab.type("Name", "Orsina")
+      tab.type("Author", "Wren")
+      tab.type("Date", "1950")
+    }
+    :correct_name | :delete_name => {
+      edit_name(tab, "Velmora aurea", "Velmora flavida")
+      tab.type("Author", "Wren")
+    }
+    :correct_specimen | :delete_specimen => {
+      tab.click("Ito 88")
+      tab.click("Edit…")
+      tab.type("Locality", "Moor")
+    }
+    :move => {
+      tab.click("Ito 88")
+      tab.click(role(:button, "Move"))
+    }
+    :choose | :reopen => {}
+    :finish_jobs => tab.click(css("[role=tab]", showing: "Folders"))
+  }
+}
+
+// What's saved in the end, if another tab's save slips in before the last click.
+fn Decision.saved_after(self, theirs: Str, is_heard: Bool = false) -> Text? {
+  tab = open_tab("/")
+  @prepare(tab, @start())
+  tab.store(:unsent, "revision", theirs, is_heard: is_heard)
+  tab.click(@control)
+  tab.stored(:unsent, "revision")
+}
+
+test "no decision lands on other plants that have the same ids" {
+  set_time_limit(240s)
+  decision = each(Decision.all)
+  theirs = json.encode(decision.start())
+    .replace(`"label":"`, `"label":"Herb. `)
+    .replace(`"epithet":"`, `"epithet":"sub`)
+  expect decision.saved_after(theirs) == theirs
+}
+
+test "no form takes back a field that another tab has changed" {
+  set_time_limit(240s)
+  (decision, was, now) = each(
+    (Decision.correct_name, "flavida", "flava"),
+    (Decision.correct_name, `"Merrow"`, `"Merrow f."`),
+    (Decision.correct_name, "1862", "1790"),
+    (Decision.delete_name, `"ordinary"`, `"protected"`),
+    (Decision.correct_specimen, "Ito 88", "Ito 89"),
+    (Decision.correct_specimen, "Fell End", "Fell Side"),
+    (Decision.correct_specimen, "Quillaria rosea", "Quillaria cordata"),
+    (Decision.correct_specimen, "heart", "oval"),
+    (Decision.delete_specimen, "pink", "white"),
+  )
+  theirs = json.encode(decision.start()).replace(was, now)
+  expect decision.saved_after(theirs, is_heard: true) == theirs
+}
+
+test "every decision goes ahead beside another tab's work on something else" {
+  set_time_limit(240s)
+  decision = each(Decision.all)
+  var theirs = marked(decision.start(), "Brumella", :rejected)
+  _ = theirs.add_specimen(Sheet { label: "Wren 9" })
+
+  alone = open_tab("/", browser: "another")
+  decision.prepare(alone, theirs)
+  alone.click(decision.control)
+  expect alone.stored(:unsent, "revision") != json.encode(theirs)
+  expect decision.saved_after(json.encode(theirs)) == alone.stored(:unsent, "revision")
 }
