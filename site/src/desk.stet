@@ -2,12 +2,14 @@
 // `change`, so each can be undone and is reported.
 import storage
 import extra/undo { History }
+import widgets/toasts
 import ./rules/effects { Effect }
 import ./rules/example
 import ./rules/folders
 import ./rules/moves { Move }
 import ./rules/names { Name }
-import ./rules/revision { Revision }
+import ./rules/premises { Premise }
+import ./rules/revision { Refusal, Revision }
 import ./rules/specimens { SpecimenId }
 import ./rules/taxa
 
@@ -30,39 +32,49 @@ pub live is_unreadable = @saved.is_unreadable
 pub live can_undo = @history.can_undo()
 pub live can_redo = @history.can_redo()
 
-pub fn change<E>(decision: Str, make_change: fn(edit Revision) fails E) fails E {
+pub fn change(decision: Str, premise: Premise, make_change: fn(edit Revision) fails Refusal) {
   catch_up()
+  premise.check(@revision)
   var next = copy @revision
   @history.change(edit next, make_change)
   if next != @revision { show(decision, next) }
 }
 
+// For a decision that has no form to show a refusal in.
+fn change_or_warn(decision: Str, premise: Premise, make_change: fn(edit Revision)) {
+  change(decision, premise, make_change) catch refusal {
+    toasts.show(refusal.message, kind: :warning)
+  }
+}
+
 pub fn open(other: Revision) {
-  change("Open", it => it = copy other)
+  change_or_warn("Open", :nothing, it => it = copy other)
   @news = none
 }
 
 pub fn make(move: Move) {
   first = copy @revision.specimens.first_where(it => move.load.carries(it))?.id else return
-  change(effects.describe(@revision, move), it => if it.after(move) is some(moved) { it = moved })
+  (decision, premise) = (effects.describe(@revision, move), premises.of_move(@revision, move))
+  change_or_warn(decision, premise, it => if it.after(move) is some(moved) { it = moved })
 
   // The focus goes with the sheets, which also scrolls to where they've landed.
   Window.focus("sheet-{Int(first)}")
 }
 
 pub fn settle_tie(chosen: Name, tied: [Name]) {
-  change(
+  change_or_warn(
     "Choose {chosen.spelling.text()}",
+    :names(tied),
     it => it.settle_tie(chosen.id, tied.map(name => name.id)),
   )
 }
 
 pub fn reopen_tie(tied: [Name]) {
-  change("Reopen the tie", it => it.reopen_tie(tied.map(name => name.id)))
+  change_or_warn("Reopen the tie", :names(tied), it => it.reopen_tie(tied.map(name => name.id)))
 }
 
 pub fn finish_jobs() {
-  change("Mark the folders as done", it => it = folders.refiled(it))
+  change_or_warn("Mark the folders as done", :jobs(@jobs), it => it = folders.refiled(it))
 }
 
 pub fn undo() {

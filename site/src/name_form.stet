@@ -30,10 +30,18 @@ pub fn correct(name: Name) {
 fn save() {
   citation = @draft.citation()
   if copy @original is some(name) {
-    desk.change("Edit {name.spelling.text()}", it => it.correct_name(name.id, citation))
+    desk.change(
+      "Edit {name.spelling.text()}",
+      :names([name]),
+      it => it.correct_name(name.id, citation),
+    )
   } else {
-    type_specimen = @draft.type_in(desk.revision)
-    desk.change("Enter {citation.spelling.text()}", it => it.add_name(citation, type_specimen))
+    specimen = @draft.type_in(desk.revision)
+    desk.change(
+      "Enter {citation.spelling.text()}",
+      :specimen(specimen),
+      it => it.add_name(citation, specimen.id),
+    )
   }
 
   @is_open = false
@@ -50,7 +58,15 @@ fn submit() {
 
 fn delete() {
   name = copy @original else return
-  desk.change("Delete {name.spelling.text()}", it => it.remove_name(name.id))
+  desk.change(
+    "Delete {name.spelling.text()}",
+    :names([name]),
+    it => it.remove_name(name.id),
+  ) catch refusal {
+    @problem = refusal.message
+    return
+  }
+
   @is_open = false
 }
 

@@ -9,6 +9,8 @@ import ./steps { lump, name_over, pick }
 
 with test_tabs
 
+const warning = "Another tab has changed that since you saw it. Look at it again first."
+
 fn edit_name(tab: BrowserTab, group: Str, name: Str) {
   pick(tab, "Actions for {group}", ["Edit or protect a name", name])
 }
@@ -22,6 +24,7 @@ test "a form that was left open doesn't take back another tab's protection of th
   second.click("Save")
   first.type("Author", "Merrow f.")
   first.click("Save")
+  expect first.is_visible(warning) and first.value("Author") == "Merrow f."
   expect name_over(second, "Ashby 12") == "Velmora flavida Merrow, 1862 protected"
 }
 
@@ -47,6 +50,7 @@ test "folder jobs that were never shown aren't marked as done" {
   theirs = joined(lanternworts(), "Fenn 1", "Dray 3")
   tab.store(:unsent, "revision", json.encode(theirs), is_heard: false)
   tab.click("Mark all as done")
+  expect tab.is_visible(warning)
   expect tab.texts(css(".jobs li")).has("Relabel “Quillaria rosea” as “Quillaria cordata”.")
 }
 

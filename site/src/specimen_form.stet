@@ -23,9 +23,13 @@ pub fn correct(specimen: Specimen) {
 fn save() {
   sheet = drafts.tidied(@draft)
   if copy @original is some(specimen) {
-    desk.change("Edit {sheet.label}", it => it.correct_specimen(specimen.id, sheet))
+    desk.change(
+      "Edit {sheet.label}",
+      :specimen(specimen),
+      it => it.correct_specimen(specimen.id, sheet),
+    )
   } else {
-    desk.change("Add {sheet.label} to Unsorted", it => { _ = it.add_specimen(sheet) })
+    desk.change("Add {sheet.label} to Unsorted", :nothing, it => { _ = it.add_specimen(sheet) })
   }
 
   @is_open = false
@@ -44,6 +48,7 @@ fn delete() {
   specimen = copy @original else return
   desk.change(
     "Delete {specimen.sheet.label}",
+    :specimen(specimen),
     it => it.remove_specimen(specimen.id),
   ) catch refusal {
     @problem = refusal.message

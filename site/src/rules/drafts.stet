@@ -4,7 +4,7 @@ import ./dates
 import ./names { Citation, Name, Spelling, Standing }
 import ./naming
 import ./revision { Revision }
-import ./specimens { Sheet, SpecimenId }
+import ./specimens { Sheet, Specimen }
 import ./taxa { Taxon }
 
 pub table Mistake | message: Str {
@@ -59,8 +59,8 @@ pub fn NameDraft.citation(self) -> Citation {
   Citation { spelling, author, date, standing: @standing }
 }
 
-pub fn NameDraft.type_in(self, revision: Revision) -> SpecimenId {
-  revision.labeled(unicode.trim(@type_label))?.id else fail Mistake.no_such_type
+pub fn NameDraft.type_in(self, revision: Revision) -> Specimen {
+  revision.labeled(unicode.trim(@type_label)) else fail Mistake.no_such_type
 }
 
 // A folder that's labeled with a name is spelled as that name is, so that the two compare equal.

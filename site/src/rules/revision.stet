@@ -11,6 +11,7 @@ pub table Refusal | message: Str {
   name_taken      | "That name has already been entered."
   is_a_type       | "This specimen is a type, so it has to stay for as long as its names do."
   missing         | "That has been deleted, perhaps in another tab."
+  changed         | "Another tab has changed that since you saw it. Look at it again first."
 }
 
 pub type Revision {
