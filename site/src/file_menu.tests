@@ -79,6 +79,22 @@ test "a save that repeats a label is refused, and is set aside before it's writt
   expect tab.stored(:unsent, "revision.unread") == edited
 }
 
+test "a save that can't be read can still be downloaded" {
+  tab = open_tab("/")
+  tab.store(:unsent, "revision", "[")
+  pick(tab, "File", ["Download the unreadable save"])
+  expect tab.downloads()[0].body == "[".bytes
+}
+
+test "the botanist's own work isn't called the example when a save goes bad" {
+  tab = open_tab("/")
+  lump(tab, "Velmora serrata", "Velmora montana")
+  tab.store(:unsent, "revision", "[")
+  expect name_over(tab, "Merrow 90") == "Velmora serrata Lund, 1843"
+  expect tab.texts(css(".dock [role=alert]"))
+    == ["Your saved revision couldn't be read, so this is the last one that could."]
+}
+
 test "a revision can be built from nothing" {
   set_time_limit(120s)
   tab = open_tab("/")
