@@ -79,11 +79,31 @@ test "a save that repeats a label is refused, and is set aside before it's writt
   expect tab.stored(:unsent, "revision.unread") == edited
 }
 
-test "a save that can't be read can still be downloaded" {
+type Sequel = nothing | reload | move | move_and_reload | start_over | move_in_another_tab
+
+test "a save that can't be read can still be downloaded, whatever is done next" {
+  set_time_limit(240s)
   tab = open_tab("/")
-  tab.store(:unsent, "revision", "[")
+  pick(tab, "File", [])
+  expect not tab.is_visible("Download the unreadable save")
+  tab.press("escape")
+
+  damaged = json.encode(example.lanternworts()).replace("Merrow 77", "Ashby 12")
+  tab.store(:unsent, "revision", damaged)
+  sequel = each(Sequel.all)
+  match sequel {
+    :nothing | :reload => {}
+    :move | :move_and_reload => lump(tab, "Velmora serrata", "Velmora montana")
+    :move_in_another_tab => lump(open_tab("/"), "Velmora serrata", "Velmora montana")
+    :start_over => {
+      pick(tab, "File", ["Start an empty revision"])
+      tab.click("Start over")
+    }
+  }
+
+  if sequel is :reload | :move_and_reload { tab.reload() }
   pick(tab, "File", ["Download the unreadable save"])
-  expect tab.downloads()[0].body == "[".bytes
+  expect tab.downloads()[0].body.utf8_lossy() == damaged
 }
 
 test "the botanist's own work isn't called the example when a save goes bad" {
