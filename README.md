@@ -39,7 +39,7 @@ This is far simpler than the real Code of nomenclature. These were our choices, 
 - No two names share a spelling, and no two specimens a label. In a label, the capitals A to Z count as small letters, but É and é differ. A type can't be deleted before its names, and a group goes when its last sheet leaves.
 - If another tab has changed the name, the sheets or the folder jobs that a decision is about, the decision is refused and the page says so. A form keeps what you typed, but has to be opened again.
 - A sheet stays in its present folder until its species has a name.
-- A file that breaks one of the rules under "Checked as it runs" is refused whole, and not repaired. If the browser's own save does, the page says so and shows the example. At the next change it keeps the old text in its storage, as `revision.unread`.
+- A file that breaks one of the rules under "Checked as it runs" is refused whole, and not repaired. If the browser's own save does, the page says so and shows the example, or the last revision that it could read. From then on, **File** can download the latest such save, to be mended by hand and opened.
 
 ## What's proved
 

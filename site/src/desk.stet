@@ -19,6 +19,7 @@ pub data News { decision: Text, effects: List<Effect> }
 pub var news: News? = none
 pub var selection: List<SpecimenId> = []
 var history = History<Revision>.new(max_steps: 200)
+var has_set_aside = set_aside() is not none
 
 live saved =
   storage.slot("revision", example.lanternworts(), area: :unsent, on.outside_change: forget_past())
@@ -29,6 +30,8 @@ pub live species = taxa.species(@revision)
 pub live pairings = taxa.new_pairings(@species)
 pub live jobs = folders.jobs(@revision)
 pub live is_unreadable = @saved.is_unreadable
+pub live has_unread_save = @is_unreadable or @has_set_aside
+pub live is_example = @saved.found is none
 pub live can_undo = @history.can_undo()
 pub live can_redo = @history.can_redo()
 
@@ -96,6 +99,7 @@ fn show(decision: Str, next: Revision) {
   @news = News { decision, effects: effects.between(@revision, next) }
   @selection = []
   @saved.set(next)
+  @has_set_aside = set_aside() is not none
 }
 
 // Undoing past another tab's change would erase it.
@@ -103,7 +107,17 @@ fn forget_past() {
   @history.clear()
   @news = none
   @selection = []
+  @has_set_aside = set_aside() is not none
 }
+
+// The text of the latest save that couldn't be read.
+pub fn unread_save() -> Text? {
+  catch_up()
+  if @is_unreadable { Storage.get(:unsent, "revision") } else { set_aside() }
+}
+
+// The slot copies such a text here before it writes over it.
+fn set_aside() -> Text? { Storage.get(:unsent, "revision.unread") }
 
 pub fn toggle_selected(id: SpecimenId) {
   if @selection.has(id) { @selection.retain(other => other != id) } else { @selection.push(id) }

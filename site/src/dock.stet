@@ -10,8 +10,12 @@ import ./specimen_form
 pub view Dock() {
   <div class="dock">
     if desk.is_unreadable {
+      shown = if desk.is_example { "the example" } else { "the last one that could" }
       <p class="alert warning" role="alert">
-        "Your saved revision couldn't be read, so this is the example."
+        <span>
+          <span>"Your saved revision couldn't be read, so this is {shown}."</span>
+          " The File menu can download that save."
+        </span>
       </p>
     }
     if not desk.selection.is_empty() { <Selection/> }

@@ -28,6 +28,13 @@ pub view FileMenu() {
       "Save the revision to a file"
     </MenuItem>
     <MenuItem on.click={(@is_choosing_file, @problem) = (true, none)}>"Open a revision…"</MenuItem>
+    if desk.has_unread_save {
+      <MenuItem
+        on.click={if desk.unread_save() is some(text) { download("unreadable.json", text) }}
+      >
+        "Download the unreadable save"
+      </MenuItem>
+    }
     <hr/>
     <MenuItem on.click={start_over("Start an empty revision", Revision())}>
       "Start an empty revision"

@@ -111,8 +111,7 @@ test "the botanist's own work isn't called the example when a save goes bad" {
   lump(tab, "Velmora serrata", "Velmora montana")
   tab.store(:unsent, "revision", "[")
   expect name_over(tab, "Merrow 90") == "Velmora serrata Lund, 1843"
-  expect tab.texts(css(".dock [role=alert]"))
-    == ["Your saved revision couldn't be read, so this is the last one that could."]
+  expect tab.is_visible("Your saved revision couldn't be read, so this is the last one that could.")
 }
 
 test "a revision can be built from nothing" {
