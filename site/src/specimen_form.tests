@@ -46,3 +46,12 @@ test "a form whose specimen another tab has deleted says so" {
   first.click("Save")
   expect first.is_visible("That has been deleted, perhaps in another tab.")
 }
+
+test "a label isn't taken twice for the sake of a second space" {
+  tab = open_tab("/")
+  pick(tab, "Add", ["A specimen…"])
+  tab.type("Collector and number", "Ito  88")
+  tab.click("Save")
+  expect tab.texts(css(".collector")).count(label => label == "Ito 88") == 1
+  expect tab.is_visible("Another specimen has that collector and number.")
+}
