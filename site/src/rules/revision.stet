@@ -4,7 +4,7 @@ import json { Json }
 import ./moves { Move }
 import ./names { Citation, Name, NameId, Spelling }
 import ./priority { Ruling }
-import ./specimens { GenusId, Group, Place, Sheet, Specimen, SpecimenId }
+import ./specimens { GenusId, Group, Place, Sheet, Specimen, SpecimenId, read_alike }
 
 pub table Refusal | message: Str {
   label_taken     | "Another specimen has that collector and number."
@@ -58,6 +58,15 @@ pub type Revision {
   // allow(slow-guard): A revision has few rulings.
   claim every a in @rulings {
     every b in @rulings { a.chosen != b.over or a.over != b.chosen }
+  }
+  // No sheet is given a label that reads like another's, though an old save may have such a pair.
+  claim every method {
+    every now in @specimens {
+      (any was in old @specimens { was.id == now.id and was.sheet.label == now.sheet.label })
+        or every other in @specimens {
+          other.id == now.id or not read_alike(other.sheet.label, now.sheet.label)
+        }
+    }
   }
   // A name is tied to its type for good, by these methods and by any that's added later.
   claim every method {

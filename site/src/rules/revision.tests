@@ -1,3 +1,4 @@
+import unicode
 import ./example { lanternworts }
 import ./helpers { citation, named, sheet_id, species_of, with_sheets }
 import ./naming
@@ -9,6 +10,32 @@ test "two specimens can't share a label" {
   expect revision.correct_specimen(second, Sheet { label: "Ito 1" }) fails Refusal.label_taken
   revision.correct_specimen(second, Sheet { label: "Ito 2", locality: "Fell End" })
   expect revision.specimens.map(it => it.sheet.locality) == ["", "Fell End"]
+}
+
+// Some ways of typing one label, or of pasting it.
+fn disguised(label: Str) -> Text {
+  cased = each(label, unicode.upper(label), unicode.lower(label))
+  accented = each(unicode.nfc(cased), unicode.nfd(cased))
+  accented.replace(" ", each(" ", "  ", "\u{a0}", "\u{202f}", " \u{200b}", "\u{ad} "))
+}
+
+test "a label is the same label however it's typed" {
+  var revision = with_sheets(["Émile Müller 7", "Emile Muller 7", "Émile Müller7"])
+  (first, second) = (revision.specimens[0].id, revision.specimens[1].id)
+  label = disguised("Émile Müller 7")
+  expect revision.add_specimen(Sheet { label }) fails Refusal.label_taken
+  expect revision.correct_specimen(second, Sheet { label }) fails Refusal.label_taken
+  expect revision.labeled(label)?.id == first
+  expect revision.correct_specimen(first, Sheet { label }) succeeds
+}
+
+test "an older save with two labels that read alike still reads, and each sheet can be edited" {
+  text = json.encode(with_sheets(["Émile 1", "Other"])).replace("Other", "émile 1")
+  var revision = json.decode<Revision>(text)
+  for specimen in copy revision.specimens {
+    expect revision.labeled(specimen.sheet.label)?.id == specimen.id
+    revision.correct_specimen(specimen.id, Sheet { ..specimen.sheet, locality: "Fell End" })
+  }
 }
 
 test "a name can't be entered twice, or without its type" {

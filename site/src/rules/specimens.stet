@@ -57,6 +57,20 @@ pub fn Group.rank(self) -> Str {
 // A label with a space at one end would look like another, and the forms could never find it.
 pub fn Sheet.is_labeled(self) -> Bool { @label != "" and unicode.trim(@label) == @label }
 
+// Whether a reader would take them for one label, as they would "Émile  1" and "émile 1".
+pub fn read_alike(one: Str, other: Str) -> Bool {
+  one.equals_no_case_ascii(other) or label_key(one) == label_key(other)
+}
+
+fn label_key(label: Str) -> Text {
+  var visible = ""
+  for letter in label.chars {
+    if not unicode.is_default_ignorable(letter) { visible.push_char(letter) }
+  }
+
+  unicode.name_key(unicode.words(visible).join(" "))
+}
+
 pub fn Sheet.cited(self) -> Text {
   if @locality == "" { @label } else { "{@label}, {@locality}" }
 }
