@@ -36,7 +36,7 @@ This is far simpler than the real Code of nomenclature. These were our choices, 
 - If two species would get the same new pairing, neither does, until you enter it for one of them or reject one of the names.
 - A published pairing competes by its own date, so enter the name that it was based on too.
 - Epithets keep their endings in any genus, and there are no other ranks. Correcting a genus's spelling doesn't respell the species that were published in it.
-- No two names share a spelling, and no two specimens a label. In a label, the capitals A to Z count as small letters, but É and é differ. A type can't be deleted before its names, and a group goes when its last sheet leaves.
+- No two names share a spelling, and no two specimens a label. Labels count as the same if they differ only in capitals, extra spaces, invisible characters or how an accent was typed. A type can't be deleted before its names, and a group goes when its last sheet leaves.
 - If another tab has changed the name, the sheets or the folder jobs that a decision is about, the decision is refused and the page says so. A form keeps what you typed, but has to be opened again.
 - A sheet stays in its present folder until its species has a name.
 - A file that breaks one of the rules under "Checked as it runs" is refused whole, and not repaired. If the browser's own save does, the page says so and shows the example, or the last revision that it could read. From then on, **File** can download the latest such save, to be mended by hand and opened.
@@ -50,7 +50,7 @@ These hold for every revision. They say nothing of a call that panics.
 - No edit ties a name to another specimen, and any method that's added to `Revision` has to prove that too. Every name's type is in the revision. Opening a file, starting over, Undo and Redo replace the whole revision, and aren't edits.
 - Entering, correcting or deleting a name or a specimen changes that one alone, and a deleted name takes its rulings with it. An entry or a correction is refused exactly when its spelling or label is taken, or what it needs has gone. A specimen can be deleted exactly when it isn't a type. A refusal changes nothing.
 - Refiling changes only folders. Settling or reopening a tie changes only the rulings between its names, and a new name starts with none.
-- Each specimen has a label of its own. No two names read the same, even apart from capitals, and no two rulings contradict each other.
+- Each specimen has a label of its own, and no edit makes one read like another. No two names read the same, even apart from capitals, and no two rulings contradict each other.
 
 **Moves** (revision.stet)
 

@@ -99,8 +99,13 @@ pub fn Revision.spelled(self, spelling: Spelling) -> read Name? {
   @names.first_where(name => name.spelling == spelling)
 }
 
+// If an old save has two labels that read alike, each is found by its own spelling.
 pub fn Revision.labeled(self, label: Str) -> read Specimen? {
-  @specimens.first_where(specimen => specimen.sheet.label.equals_no_case_ascii(label))
+  if @specimens.first_where(it => it.sheet.label.equals_no_case_ascii(label)) is some(found) {
+    return found
+  }
+
+  @specimens.first_where(it => read_alike(it.sheet.label, label))
 }
 
 pub fn Revision.type_of(self, name: Name) -> read Specimen {
@@ -273,7 +278,7 @@ spec fn firsts_with(all: [Specimen], specimen: Specimen) -> (SpecimenId, Specime
 pub fn Revision.add_specimen(edit self, sheet: Sheet) -> SpecimenId {
   require sheet.is_labeled()
 
-  claim fails == any other in old @specimens { other.sheet.label.equals_no_case_ascii(sheet.label) }
+  claim fails == any other in old @specimens { read_alike(other.sheet.label, sheet.label) }
   claim if fails {
     self == old self
   } else {
@@ -293,8 +298,9 @@ pub fn Revision.correct_specimen(edit self, id: SpecimenId, sheet: Sheet) {
   require sheet.is_labeled()
 
   spec is_here = any specimen in old @specimens { specimen.id == id }
-  spec is_taken = any other in old @specimens {
-    other.id != id and other.sheet.label.equals_no_case_ascii(sheet.label)
+  spec keeps_label = any it in old @specimens { it.id == id and it.sheet.label == sheet.label }
+  spec is_taken = not keeps_label and any other in old @specimens {
+    other.id != id and read_alike(other.sheet.label, sheet.label)
   }
 
   // Only what's written on that one sheet changes.
@@ -308,8 +314,12 @@ pub fn Revision.correct_specimen(edit self, id: SpecimenId, sheet: Sheet) {
 
   claim @names == old @names and @rulings == old @rulings
 
-  if @labeled(sheet.label) is some(other) and other.id != id { fail Refusal.label_taken }
   at = @specimens.find_where(specimen => specimen.id == id) else fail Refusal.missing
+  if @specimens[at].sheet.label != sheet.label
+      and @specimens.any(other => other.id != id and read_alike(other.sheet.label, sheet.label)) {
+    fail Refusal.label_taken
+  }
+
   @specimens[at].sheet = sheet
 }
 
