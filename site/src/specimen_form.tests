@@ -55,3 +55,13 @@ test "a label isn't taken twice for the sake of a second space" {
   expect tab.texts(css(".collector")).count(label => label == "Ito 88") == 1
   expect tab.is_visible("Another specimen has that collector and number.")
 }
+
+test "a folder that isn't labeled with a name keeps its capitals" {
+  tab = open_tab("/")
+  tab.click("Okoro 402")
+  tab.click("Edit…")
+  tab.type("Folder", "Loan NY")
+  tab.press("enter")
+  expect tab.attribute("Okoro 402", "data-tip")
+    == "Leaves narrow, flowers yellow. From Mount Ebb. Filed under Loan NY."
+}
