@@ -16,6 +16,15 @@ test "any sheet that the form accepts can be saved, read back and made a type" (
 
 expect tidied(Sheet { label: "\u{a0}Ito 1\t" }).label == "Ito 1"
 
+test "a folder is kept as it's typed, unless it spells a name or a pairing that could come up" {
+  first = each("Velmora", "quillaria", "Box", "NY")
+  second = each("", "aurea", "ELEGANS", "A", "NY", "sp. B")
+  typed = "{first} {second}".trim()
+  is_a_name = first is "Velmora" | "quillaria" and second is "" | "aurea" | "ELEGANS"
+  expect tidied(Sheet { label: "Ito 1", folder: " " + typed.replace(" ", each(" ", "  ")) }).folder
+    == if is_a_name { typed[..1].upper_ascii() + typed[1..].lower_ascii() } else { typed }
+}
+
 test "the form for a contested pairing starts with the type of the name that it's based on" {
   var it = transferred(split(lanternworts(), ["Ito 145", "Ito 152"]), "Varga 19", "Ashby 12")
   it.add_name(citation("Brumella elegans", "1950"), sheet_id(it, "Ito 152"))
