@@ -21,7 +21,7 @@ pub fn correct(specimen: Specimen) {
 }
 
 fn save() {
-  sheet = drafts.tidied(@draft)
+  sheet = drafts.tidied(@draft, desk.revision)
   if copy @original is some(specimen) {
     desk.change(
       "Edit {sheet.label}",

@@ -63,16 +63,26 @@ pub fn NameDraft.type_in(self, revision: Revision) -> Specimen {
   revision.labeled(unicode.trim(@type_label)) else fail Mistake.no_such_type
 }
 
-// A folder that's labeled with a name is spelled as that name is, so that the two compare equal.
-pub fn tidied(typed: Sheet) -> Sheet {
+pub fn tidied(typed: Sheet, revision: Revision) -> Sheet {
   claim if succeeds { result.is_labeled() }
 
-  (label, folder) = (unicode.trim(typed.label), unicode.trim(typed.folder))
+  label = unicode.trim(typed.label)
   if label.is_empty() { fail Mistake.no_label }
   Sheet {
     ..typed,
     label,
     locality: unicode.trim(typed.locality),
-    folder: Spelling.parse(folder)?.text() else folder,
+    folder: tidied_folder(typed.folder, revision),
   }
+}
+
+// A folder that's labeled with a name is spelled as that name is, so that the two compare equal.
+// Only the entered genera and epithets count, since "Loan NY" has the shape of a name too.
+fn tidied_folder(typed: Str, revision: Revision) -> Text {
+  folder = unicode.words(typed).join(" ")
+  spelling = Spelling.parse(folder) else return folder
+  is_a_name = revision.names.any(it => it.spelling.genus == spelling.genus)
+    and (spelling.epithet is none
+      or revision.names.any(it => it.spelling.epithet == spelling.epithet))
+  if is_a_name { spelling.text() } else { folder }
 }

@@ -3,7 +3,7 @@ import ./example { lanternworts }
 import ./helpers { citation, named, sheet_id, species_of, split, transferred }
 
 test "any sheet that the form accepts can be saved, read back and made a type" (typed: Sheet) {
-  sheet = tidied(typed) catch _ {
+  sheet = tidied(typed, Revision()) catch _ {
     expect unicode.trim(typed.label) == ""
     return
   }
@@ -14,14 +14,15 @@ test "any sheet that the form accepts can be saved, read back and made a type" (
   expect NameDraft { type_label: sheet.label }.type_in(revision).id == id
 }
 
-expect tidied(Sheet { label: "\u{a0}Ito 1\t" }).label == "Ito 1"
+expect tidied(Sheet { label: "\u{a0}Ito 1\t" }, Revision()).label == "Ito 1"
 
 test "a folder is kept as it's typed, unless it spells a name or a pairing that could come up" {
   first = each("Velmora", "quillaria", "Box", "NY")
   second = each("", "aurea", "ELEGANS", "A", "NY", "sp. B")
   typed = "{first} {second}".trim()
   is_a_name = first is "Velmora" | "quillaria" and second is "" | "aurea" | "ELEGANS"
-  expect tidied(Sheet { label: "Ito 1", folder: " " + typed.replace(" ", each(" ", "  ")) }).folder
+  sheet = Sheet { label: "Ito 1", folder: " " + typed.replace(" ", each(" ", "  ")) }
+  expect tidied(sheet, lanternworts()).folder
     == if is_a_name { typed[..1].upper_ascii() + typed[1..].lower_ascii() } else { typed }
 }
 
