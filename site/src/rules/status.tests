@@ -42,13 +42,13 @@ test "tied names are unplaced until the botanist chooses" {
   expect fate(it, "Velmora dentata") == "= Velmora serrata: lost the tie, by your choice"
 }
 
-test "a name that was never offered in a tie isn't said to have lost it" {
+test "a name that was never offered in a tie isn't said to have lost it, or to be the younger" {
   var it = lanternworts()
   it.add_name(citation("Velmora verna", "1843-03"), sheet_id(it, "Okoro 96"))
   it.add_name(citation("Velmora tarda", "1843-09"), sheet_id(it, "Okoro 96"))
   tied = [named(it, "Velmora serrata").id, named(it, "Velmora verna").id]
   it.settle_tie(tied[0], tied)
-  expect fate(it, "Velmora tarda") == "= Velmora serrata: published later"
+  expect fate(it, "Velmora tarda") == "= Velmora serrata: later than a name that lost the tie"
 }
 
 test "a shared type alone isn't another pairing, and a rejected pairing is named as the obstacle" {
