@@ -30,6 +30,11 @@ pub fn status(revision: Revision, name: Name) -> Status {
     }
   }
 
+  // The reason that's given for a synonym is true.
+  claim if revision.names.has(name) and result is :synonym(_, why) {
+    naming.home(revision, name) is some(its_group) and is_true(why, revision, its_group, name)
+  }
+
   claim if naming.home(revision, name) is none { result == :unplaced(:type_unsorted) }
 
   group = naming.home(revision, name) else return :unplaced(:type_unsorted)
@@ -50,6 +55,19 @@ pub fn status(revision: Revision, name: Name) -> Status {
     :needs_genus(_) => :unplaced(:no_genus)
     :contested(_, _) => :unplaced(:contested)
     :none_eligible | :no_type => :unplaced(:none_eligible)
+  }
+}
+
+spec fn is_true(why: WhySunk, revision: Revision, group: Group, name: Name) -> Bool {
+  winner = naming.outcome(revision, group).winner() else return false
+  match why {
+    :barred(bar) => naming.bar(revision, name, naming.genus_above(revision, group)) == bar
+    :gives_epithet => name == winner
+    :other_pairing =>
+      name.type_specimen == winner.type_specimen and name.spelling.genus != winner.spelling.genus
+    :unprotected => winner.standing == :protected and name.standing == :ordinary
+    :later => winner.date.is_before(name.date)
+    :lost_tie => priority.was_chosen(winner, name, revision.rulings)
   }
 }
 
