@@ -7,7 +7,14 @@ import ./specimens { Group }
 
 pub type Status = accepted | synonym(of: Spelling, why: WhySunk) | unplaced(why: WhyUnplaced)
 
-pub type WhySunk = barred(Bar) | gives_epithet | other_pairing | unprotected | later | lost_tie
+pub type WhySunk =
+  | barred(Bar)
+  | gives_epithet
+  | other_pairing
+  | unprotected
+  | later
+  | lost_tie
+  | later_than_loser
 
 // A name is unplaced when there's no accepted name for it to be a synonym of.
 pub table WhyUnplaced | note: Str {
@@ -42,6 +49,16 @@ pub fn status(revision: Revision, name: Name) -> Status {
     :named(accepted) if accepted.spelling == name.spelling => :accepted
     :named(accepted) => {
       bar = naming.bar(revision, name, naming.genus_above(revision, group))
+      prove if revision.names.has(name) and bar is none {
+        is_true(why_sunk(revision, name, accepted.winner), revision, group, name)
+      } by {
+        if revision.names.has(name) and bar is none {
+          prove naming.is_eligible(revision, group, name)
+          prove naming.wins(revision, group, accepted.winner)
+          naming.some_name_leads(revision, group, name)
+        }
+      }
+
       :synonym(
         accepted.spelling,
         if bar is some(reason) {
@@ -68,6 +85,9 @@ spec fn is_true(why: WhySunk, revision: Revision, group: Group, name: Name) -> B
     :unprotected => winner.standing == :protected and name.standing == :ordinary
     :later => winner.date.is_before(name.date)
     :lost_tie => priority.was_chosen(winner, name, revision.rulings)
+    :later_than_loser => any loser in revision.names {
+      priority.was_chosen(winner, loser, revision.rulings) and loser.date.is_before(name.date)
+    }
   }
 }
 
@@ -76,7 +96,7 @@ fn why_sunk(revision: Revision, name: Name, winner: Name) -> WhySunk {
   if name.is_pairing_of(winner) { return :other_pairing }
   if winner.date.is_before(name.date) { return :later }
   if winner.standing != name.standing { return :unprotected }
-  if priority.was_chosen(winner, name, revision.rulings) { :lost_tie } else { :later }
+  if priority.was_chosen(winner, name, revision.rulings) { :lost_tie } else { :later_than_loser }
 }
 
 pub fn Status.label(self) -> Str {
@@ -103,5 +123,6 @@ pub fn Status.note(self) -> Text {
     :synonym(_, :unprotected) => "yields to a protected name"
     :synonym(_, :later) => "published later"
     :synonym(_, :lost_tie) => "lost the tie, by your choice"
+    :synonym(_, :later_than_loser) => "later than a name that lost the tie"
   }
 }
