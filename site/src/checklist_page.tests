@@ -1,4 +1,7 @@
+import json
 import test_tabs { css, open_tab, role }
+import ./rules/example { lanternworts }
+import ./rules/helpers { marked, transferred }
 import ./steps { lump, move_sheets, pick }
 
 with test_tabs
@@ -42,4 +45,14 @@ test "a new pairing is listed with the name that it's based on, and its type" {
     "Based on Velmora dentata Pardoe, 1843",
     "Type: Pardoe 51, Little Sarn",
   ]
+}
+
+test "the outline heads each group as the checklist does, whichever name is protected" {
+  set_time_limit(120s)
+  start = each(lanternworts(), transferred(lanternworts(), "Dray 3", "Ashby 12"))
+  protected = each("Velmora rosea", "Quillaria rosea", "Brumella", "Velmora flavida")
+  tab = open_tab("/")
+  tab.store(:unsent, "revision", json.encode(marked(start, protected, :protected)))
+  expect tab.texts(css(".title :is(h2, h3)")).sorted()
+    == tab.texts(css(".checklist li:not(.synonym, .unplaced)")).sorted()
 }
