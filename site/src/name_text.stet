@@ -15,7 +15,7 @@ pub view Title(taxon: Taxon) {
     <i>{taxon.title()}</i>
     " "
     <span class="credit">{accepted.credit()}</span>
-    if accepted.winner.standing == :protected { " " <Protected/> }
+    if (accepted.entered else accepted.winner).standing == :protected { " " <Protected/> }
   } else {
     <span class="nameless">{taxon.title()}</span>
   }
