@@ -1,5 +1,5 @@
 import ./example { lanternworts }
-import ./helpers { genus_of, joined, lumped, sheets, species_of, split, transferred }
+import ./helpers { genus_of, joined, lumped, named, sheets, species_of, split, transferred }
 
 fn told(after: Revision) -> List<Text> {
   between(lanternworts(), after)
@@ -38,6 +38,14 @@ test "a transfer tells a new pairing from a published one" {
   ]
   told_of_rosea = told(transferred(lanternworts(), "Dray 3", "Ashby 12"))
   expect told_of_rosea.has("Quillaria rosea becomes a synonym of Velmora rosea")
+}
+
+test "a pairing that's deleted while it's still needed is said to be new" {
+  before = transferred(lanternworts(), "Dray 3", "Ashby 12")
+  var after = copy before
+  after.remove_name(named(before, "Velmora rosea").id)
+  expect between(before, after)
+    == [Effect { subject: Spelling.parse("Velmora rosea"), words: "is now a new pairing" }]
 }
 
 test "a move is described by what it carries and where it goes" {
