@@ -21,11 +21,24 @@ fn Session.new(seed: u32) -> Session {
 }
 
 fn Session.step(edit self) {
+  (before, were_new) = (copy @revision, @new_spellings())
   match @dice.below(6) {
     0 => @edit_a_name()
     1 | 2 => @rule_on_a_tie()
     else => @make_a_move()
   }
+
+  // Whatever the step was, the botanist is told of each pairing that it calls for.
+  for spelling in @new_spellings() {
+    if were_new.has(spelling) { continue }
+    expect effects.between(before, @revision).any(it => {
+      it.words.contains("new pairing") and (it.object else it.subject)?.text() == spelling
+    })
+  }
+}
+
+fn Session.new_spellings(self) -> List<Text> {
+  @world.new_pairings().map(pairing => pairing.cut_text(" from ").0)
 }
 
 fn Session.group(self, rank: Rank, sheet: Int) -> Group {
