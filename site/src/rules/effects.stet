@@ -26,7 +26,7 @@ pub fn between(before: Revision, after: Revision) -> List<Effect> {
   }
 
   gone = before.names.filter(name => after.spelled(name.spelling) is none)
-  deleted = gone.map(name => Effect { subject: name.spelling, words: "is no longer listed" })
+  deleted = gone.map(name => on_deleted(after, name.spelling))
   deleted + major + newly_named(before, after) + newly_typeless(before, after) + minor
 }
 
@@ -43,6 +43,20 @@ fn on_name(revision: Revision, name: Name, now: Status) -> Effect {
     }
     :synonym(of, _) => Effect { subject, words: "becomes a synonym of", object: of }
     :unplaced(why) => Effect { subject, words: "is unplaced: {why.note}" }
+  }
+}
+
+// A species keeps its name when that's deleted, if another name still gives it the epithet.
+fn on_deleted(after: Revision, spelling: Spelling) -> Effect {
+  is_still_used = after.names.any(it => {
+    it.spelling.epithet == spelling.epithet
+      and status(after, it) is :synonym(of, _)
+      and of == spelling
+  })
+
+  Effect {
+    subject: spelling,
+    words: if is_still_used { "is now a new pairing" } else { "is no longer listed" },
   }
 }
 
