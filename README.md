@@ -77,7 +77,7 @@ These hold for every revision. They say nothing of a call that panics.
 
 **Saving** (app.stet)
 
-- Every handler reads the browser's save again before it calls `desk.show`, which writes it. The proof relies on Stet's experimental model of pages, and wouldn't notice a second way to write. That another tab's work then survives is only tested, and a browser can still lose one of two saves that come within a few milliseconds.
+- Every handler reads the browser's save again before it writes it, and there's only one way to write. The proof relies on Stet's experimental model of pages. That another tab's work then survives is only tested, and a browser can still lose one of two saves that come within a few milliseconds.
 
 ## Checked as it runs
 

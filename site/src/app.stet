@@ -10,8 +10,10 @@ import ./specimen_form { SpecimenForm }
 import ./toolbar { Toolbar }
 import ./workspace { Workspace }
 
-// No handler saves the revision without first reading what another tab may have saved.
+// No handler saves the revision without first reading what another tab may have saved, and none
+// has another way to write.
 claim before desk.show(_, _) { desk.catch_up called }
+claim never uses Storage.set except [desk.show]
 
 view Page() {
   <div class="app" on.keydown={keys.press(event)}>
