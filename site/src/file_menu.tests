@@ -57,6 +57,15 @@ test "a saved file brings back the revision, with its rulings" {
   expect name_over(tab, "Lund 204") == "Velmora dentata Pardoe, 1843"
 }
 
+test "nothing replaces the revision without saying when Undo can't bring it back" {
+  set_time_limit(120s)
+  tab = open_tab("/")
+  pick(tab, "File", [each("Open a revision…", "Start an empty revision", "Restore the example")])
+  for limit in ["leave the page", "another tab", "200 more changes", "save it to a file"] {
+    expect tab.has_text(css("dialog[open]"), limit)
+  }
+}
+
 test "a damaged file or save is reported, and changes nothing" {
   tab = open_tab("/")
   open_file(
