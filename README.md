@@ -13,7 +13,7 @@ It's written in Stet, whose pages are experimental, and has only been tried in C
 
 - **Drag a sheet** onto a species, or onto a genus to start a new species. A sheet with a red tag is a type, and carries that name. Click several sheets to drag them together.
 - **Drag a species or a genus** by its heading, to lump it or transfer it. Before you let go, a card says what the drop would do to the names.
-- Every move is also in a menu, and every change can be undone until you leave the page.
+- Every move is also in a menu, and the last 200 changes can be undone, until you leave the page or make a change in another tab.
 - **Checklist, Pairings and Folders** follow each move. **File** downloads all three as a report, saves or opens a revision, or starts an empty one.
 - **Add** enters specimens and names. **All names** is where you correct, protect or reject one.
 

@@ -13,12 +13,14 @@ import ./rules/revision { Refusal, Revision }
 import ./rules/specimens { SpecimenId }
 import ./rules/taxa
 
+pub const most_undo_steps = 200
+
 // The latest decision, and what came of it.
 pub data News { decision: Text, effects: List<Effect> }
 
 pub var news: News? = none
 pub var selection: List<SpecimenId> = []
-var history = History<Revision>.new(max_steps: 200)
+var history = History<Revision>.new(max_steps: most_undo_steps)
 var has_set_aside = set_aside() is not none
 
 live saved =

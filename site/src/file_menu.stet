@@ -11,6 +11,8 @@ import ./rules/example
 import ./rules/report
 import ./rules/revision { Revision }
 
+const undo_warning: Text = "Undo can bring back the present one until you leave the page, work in another tab or make {desk.most_undo_steps} more changes. To keep it, save it to a file first."
+
 var is_choosing_file = false
 var problem: Text? = none
 
@@ -49,7 +51,7 @@ pub view FileMenu() {
 view OpenDialog() {
   <dialog.Dialog aria-label="Open a revision" on.close={@is_choosing_file = false}>
     <h2>"Open a revision"</h2>
-    <p>"It takes the place of this one, which Undo can bring back until you leave the page."</p>
+    <p>"It takes the place of the revision that's open. {undo_warning}"</p>
     <uploads.DropZone class="empty" on.files={open_first(value)}>
       <p>"Drop a file that this page saved, or"</p>
       <uploads.FileButton accept=".json" multiple={false} on.files={open_first(value)}>
@@ -89,6 +91,7 @@ action open_first(files: List<File>) {
 action start_over(what: Text, revision: Revision) {
   skip if running
 
-  detail = "Undo can bring back the present one until you leave the page."
-  if await dialog.confirm("{what}?", detail: detail, accept: "Start over") { desk.open(revision) }
+  if await dialog.confirm("{what}?", detail: undo_warning, accept: "Start over") {
+    desk.open(revision)
+  }
 }
