@@ -313,6 +313,7 @@ fn verdict(revision: Revision, group: Group) -> priority.Verdict {
     every name: Name { not wins(revision, group, name) }
   }
 
+  // Rulings never go both ways, so only one name can win.
   prove every a: Name {
     every b: Name {
       if wins(revision, group, a) and wins(revision, group, b) { a == b }

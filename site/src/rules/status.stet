@@ -53,8 +53,6 @@ pub fn status(revision: Revision, name: Name) -> Status {
         is_true(why_sunk(revision, name, accepted.winner), revision, group, name)
       } by {
         if revision.names.has(name) and bar is none {
-          prove naming.is_eligible(revision, group, name)
-          prove naming.wins(revision, group, accepted.winner)
           naming.some_name_leads(revision, group, name)
         }
       }
