@@ -35,8 +35,8 @@ This is far simpler than the real Code of nomenclature. These were our choices, 
 - A choice between tied names holds whenever they meet again. A third tied name asks afresh, unless one of the three has already been chosen over both the others.
 - If two species would get the same new pairing, neither does, until you enter it for one of them or reject one of the names.
 - A published pairing competes by its own date, so enter the name that it was based on too.
-- Epithets keep their endings in any genus, and there are no other ranks. Correcting a genus's spelling doesn't respell the species that were published in it.
-- No two names share a spelling, and no two specimens a label. Labels count as the same if they differ only in capitals, extra spaces, invisible characters or how an accent was typed. A type can't be deleted before its names, and a group goes when its last sheet leaves.
+- Epithets keep their endings in any genus, and there are no other ranks. Correcting a genus's spelling doesn't respell the species that were published in it, so each is a new pairing until it's corrected too.
+- No two names share a spelling, and no two specimens a label. Labels count as the same if they differ only in capitals, extra spaces, invisible characters or how an accent was typed. All that's written on a type's sheet can be corrected, but it can't be deleted before its names, and a group goes when its last sheet leaves.
 - If another tab has changed the name, the sheets or the folder jobs that a decision is about, the decision is refused and the page says so. A form keeps what you typed, but has to be opened again.
 - A sheet stays in its present folder until its species has a name. A folder's label keeps the capitals that you type, unless it's made of a genus and an epithet that have been entered.
 - A file that breaks one of the rules under "Checked as it runs" is refused whole, and not repaired. If the browser's own save does, the page says so and shows the example, or the last revision that it could read. From then on, **File** can download the latest such save, to be mended by hand and opened.
@@ -48,7 +48,7 @@ These hold for every revision. They say nothing of a call that panics.
 **Edits** (revision.stet, names.stet)
 
 - No edit ties a name to another specimen, and any method that's added to `Revision` has to prove that too. Every name's type is in the revision. Opening a file, starting over, Undo and Redo replace the whole revision, and aren't edits.
-- Entering, correcting or deleting a name or a specimen changes that one alone, and a deleted name takes its rulings with it. An entry or a correction is refused exactly when its spelling or label is taken, or what it needs has gone. A specimen can be deleted exactly when it isn't a type. A refusal changes nothing.
+- Entering, correcting or deleting a name or a specimen changes that one alone, and a deleted name takes its rulings with it. The rules refuse an entry or a correction exactly when its spelling or label is taken, or what it needs has gone. A specimen can be deleted exactly when it isn't a type. A refusal changes nothing.
 - Refiling changes only folders. Settling or reopening a tie changes only the rulings between its names, and a new name starts with none.
 - Each specimen has a label of its own, and no edit makes one read like another. No two names read the same, even apart from capitals, and no two rulings contradict each other.
 
@@ -57,9 +57,9 @@ These hold for every revision. They say nothing of a call that panics.
 - A move loses no specimen, and shifts only those that it carries. They all arrive in the group that it's to, or in Unsorted. If that group has gone, nothing moves.
 - A new genus has just the sheets that were carried, and so does the species that a split makes.
 - A transfer, or a lump of genera, keeps every species whole and apart. No species is in two genera.
-- A move is turned down exactly when it would leave the same sheets together.
+- The rules turn a move down exactly when it would leave the same sheets together.
 
-**Names** (dates.stet, priority.stet, naming.stet, checklist.stet)
+**Names** (dates.stet, priority.stet, naming.stet, status.stet, checklist.stet)
 
 - One date is earlier than another exactly when all its days come first in the calendar. Neither is earlier exactly when they share a day.
 - A group is said to have no type exactly when it holds none of its own rank. Its name comes from a type that it holds, and a species' first word is the name of its genus. Not even a new pairing can spell a rejected name, or one whose type is elsewhere.
@@ -67,7 +67,7 @@ These hold for every revision. They say nothing of a call that panics.
 - A name is eligible exactly as rule 2 says, and a group has a winner or a tie exactly when it has an eligible name.
 - No eligible name loses to an ordinary one if it's protected, or to a younger one of the same standing.
 - A winner gives its group a name, unless that's a species whose genus has no name, or whose epithet has also won another species of that genus. A pairing is called new exactly when no entered name is spelled that way.
-- The checklist has exactly one line for each entered name, with the status that rule 6 gives it.
+- The checklist has exactly one line for each entered name, with the status that rule 6 gives it. The reason that's picked for each synonym is true, though its wording is only tested.
 
 **Ties** (naming.stet, ties.stet)
 
@@ -82,19 +82,20 @@ These hold for every revision. They say nothing of a call that panics.
 ## Checked as it runs
 
 - A file or a save is only read if every name has its type and is spelled as the form would spell it, no label is empty or has a space at either end, no label, spelling or id is repeated, no species is in two genera, and no rulings go both ways.
-- An edit panics if it's given a label or a spelling that's malformed in those ways. The functions that read the forms are proved never to return one.
+- A decision is only carried out if what it was about is still as this tab showed it (premises.stet).
+- An edit panics if it's given a label or a spelling that's malformed in those ways. The functions that read the forms are proved never to return one. An edit also panics if the ids have run out, which takes a file whose `next_id` was set by hand to the largest integer.
 
 ## What's only tested
 
 - Reading and printing dates, and which typed spellings are accepted.
-- The few lines that say whether a sheet is in a group, which sheets a move carries, whether a name is a genus's, and whether a label or a spelling is well formed. The claims use them as definitions.
+- The few lines that say whether a sheet is in a group, which sheets a move carries, whether a name is a genus's, whether two labels read alike, and whether a label or a spelling is well formed. The claims use them as definitions.
 - That every group is listed once, that each synonym is under its accepted name, why a name is unplaced, the totals, the list of new pairings, and which names a forecast mentions. These are compared with a separate, plain model after each step of random sessions, which have years, months and days, every kind of move, choices and corrections.
-- The rest of the checklist's order and wording, and the reason given for each synonym, by examples.
+- The rest of the checklist's order and wording, by examples.
 - The folder jobs, and the sheets that wait. A simulated curator does the jobs in order on random revisions, and has to end with each sheet under its name.
 - That a saved revision reads back the same, including one from the page's first version.
 - All that the page draws and does, including which values it hands to the rules: dragging by mouse and finger, the forecast, menus, keys, forms, the buttons of a tie, undo, files, saving, two tabs at once, and the drawing of threads.
 
-One test has 600 specimens and 305 names. At that size, a move took about half a second, and lumping two genera about two.
+One test has 600 specimens and 305 names. At that size, a move took a third of a second in the built page, and lumping two genera under one. With 2,000 specimens and 800 names, they took two seconds and four.
 
 ## The code
 
