@@ -36,7 +36,7 @@ This is far simpler than the real Code of nomenclature. These were our choices, 
 - If two species would get the same new pairing, neither does, until you enter it for one of them or reject one of the names.
 - A published pairing competes by its own date, so enter the name that it was based on too.
 - Epithets keep their endings in any genus, and there are no other ranks. Correcting a genus's spelling doesn't respell the species that were published in it, so each is a new pairing until it's corrected too.
-- No two names share a spelling, and no two specimens a label. Labels count as the same if they differ only in capitals, extra spaces, invisible characters or how an accent was typed. All that's written on a type's sheet can be corrected, but it can't be deleted before its names, and a group goes when its last sheet leaves.
+- No two names share a spelling, and no two specimens a label. Labels count as the same if they differ only in capitals, extra spaces, invisible characters or how an accent was typed. A type's label can be corrected, but a type can't be deleted before its names. A group goes when its last sheet leaves.
 - If another tab has changed the name, the sheets or the folder jobs that a decision is about, the decision is refused and the page says so. A form keeps what you typed, but has to be opened again.
 - A sheet stays in its present folder until its species has a name. A folder's label keeps the capitals that you type, unless it's made of a genus and an epithet that have been entered.
 - A file that breaks one of the rules under "Checked as it runs" is refused whole, and not repaired. If the browser's own save does, the page says so and shows the example, or the last revision that it could read. From then on, **File** can download the latest such save, to be mended by hand and opened.
@@ -82,8 +82,8 @@ These hold for every revision. They say nothing of a call that panics.
 ## Checked as it runs
 
 - A file or a save is only read if every name has its type and is spelled as the form would spell it, no label is empty or has a space at either end, no label, spelling or id is repeated, no species is in two genera, and no rulings go both ways.
-- A decision is only carried out if what it was about is still as this tab showed it (premises.stet).
 - An edit panics if it's given a label or a spelling that's malformed in those ways. The functions that read the forms are proved never to return one. An edit also panics if the ids have run out, which takes a file whose `next_id` was set by hand to the largest integer.
+- A decision is only carried out if what it was about is still as this tab showed it (premises.stet).
 
 ## What's only tested
 
