@@ -15,6 +15,7 @@ It's written in Stet, whose pages are experimental, and has only been tried in C
 - **Drag a species or a genus** by its heading, to lump it or transfer it. Before you let go, a card says what the drop would do to the names.
 - Every move is also in a menu, and the last 200 changes can be undone, until you leave the page or make a change in another tab.
 - **Checklist, Pairings and Folders** follow each move. **File** downloads all three as a report, saves or opens a revision, or starts an empty one.
+- **File** also imports a table of specimens or names from a spreadsheet, and downloads both as tables.
 - **Add** enters specimens and names. **All names** is where you correct, protect or reject one.
 
 ## The rules
@@ -40,6 +41,28 @@ This is far simpler than the real Code of nomenclature. These were our choices, 
 - If another tab has changed the name, the sheets or the folder jobs that a decision is about, the decision is refused and the page says so. A form keeps what you typed, but has to be opened again.
 - A sheet stays in its present folder until its species has a name. A folder's label keeps the capitals that you type, unless it's made of a genus and an epithet that have been entered.
 - A file that breaks one of the rules under "Checked as it runs" is refused whole, and not repaired. If the browser's own save does, the page says so and shows the example, or the last revision that it could read. From then on, **File** can download the latest such save, to be mended by hand and opened.
+
+## Tables
+
+A table is pasted cells or a UTF-8 file, separated by commas, semicolons or tabs. Its first row has headings, in any order and any capitals. Other columns and blank rows are ignored.
+
+- A table with `label` is of specimens, and may have `locality`, `folder` and `species`. Otherwise one with `name` is of names, and may have `author`, `date`, `type` and `standing`. Any other is refused.
+- Cells are read as in the forms. A new name needs an author, a date and a type. A row for something already entered corrects its locality and folder, or its author, date and standing, and a blank cell leaves that detail alone.
+- A new sheet goes by its `species` cell, judged against the revision before the import. An entered name sends it to wherever that name's type is, and a new pairing to the species that bears it. Sheets with any other genus and epithet make one new species, in the genus that holds the type of the first word, or else in a new genus for that word. The rest are unsorted. The cell enters no name, and gives none.
+- A row is bad if a form would refuse it, if it gives an entered name another type, or if another row is for the same label or name. Nothing can be imported while there is one.
+- An import does all that its preview showed, as one step of Undo, or nothing. If the revision has changed since the preview, the page shows a fresh one instead.
+- An import never deletes anything, moves an entered sheet, changes a name's type or loses a choice between tied names.
+- Importing a table a second time changes nothing. Nor does importing one that was just downloaded.
+- The downloads have a row for each specimen or name, in the order entered. In a spreadsheet, their accents survive and no cell runs as a formula.
+
+These were our choices, and are open to question too.
+
+- The separator is the one that finds the most known headings. A table of one column isn't split, so its cells may have commas.
+- A table can't be read if a heading that it uses is there twice, or if a row has something beyond the last column of row 1, which usually means a comma that needed quotes.
+- Blank rows above the headings aren't counted, and those below are. A row that only has something in an ignored column isn't blank, so it's bad for want of a label or a name.
+- A line break in a cell becomes a space, since the forms' fields have one line. A quote inside a cell, as in 51°30'26"N, is kept.
+- A cell that says exactly what's entered is no correction, even where the form would now respell that folder.
+- A download puts ' before a cell that would run as a formula, and before text such as 007 that would become a number. An import takes off only such marks, so "'t Hart 12" keeps its own. Dates are written plainly, and if a spreadsheet rewrites one as 21/05/1950, its row is bad.
 
 ## What's proved
 
