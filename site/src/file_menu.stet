@@ -7,6 +7,7 @@ import widgets/dialog
 import widgets/menus { Menu, MenuItem }
 import widgets/toasts
 import ./desk
+import ./rules/downloads
 import ./rules/example
 import ./rules/report
 import ./rules/revision { Revision }
@@ -25,6 +26,13 @@ pub view FileMenu() {
       "Download the report"
     </MenuItem>
     <MenuItem on.click={copy_report()}>"Copy the report"</MenuItem>
+    <hr/>
+    <MenuItem on.click={download("specimens.csv", downloads.specimens_table(desk.revision))}>
+      "Download the specimens as a table"
+    </MenuItem>
+    <MenuItem on.click={download("names.csv", downloads.names_table(desk.revision))}>
+      "Download the names as a table"
+    </MenuItem>
     <hr/>
     <MenuItem on.click={download("revision.json", json.encode(desk.revision))}>
       "Save the revision to a file"

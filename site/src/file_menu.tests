@@ -44,6 +44,20 @@ test "the report has the checklist, the pairings and the folders" {
   expect tab.copied() == text
 }
 
+test "the two tables are downloaded as they now stand, with the mark that keeps their accents" {
+  set_time_limit(120s)
+  tab = open_tab("/")
+  pick(tab, "Actions for Quillaria elegans", ["Transfer to", "Velmora"])
+  pick(tab, "File", ["Download the specimens as a table"])
+  pick(tab, "File", ["Download the names as a table"])
+  expect tab.downloads().map(it => it.name) == ["specimens.csv", "names.csv"]
+  expect tab.downloads().all(it => it.body.starts_with([0xef, 0xbb, 0xbf]))
+  expect tab.downloads()[0].body
+    .contains("\nVarga 19,Abbey Wood,Quillaria elegans,Velmora elegans,Quillaria elegans\r")
+  expect tab.downloads()[1].body
+    .contains("\nQuillaria elegans,Varga,1889,protected,Varga 19,synonym,Velmora elegans\r")
+}
+
 test "a saved file brings back the revision, with its rulings" {
   set_time_limit(120s)
   tab = open_tab("/")
