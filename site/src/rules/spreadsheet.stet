@@ -1,8 +1,130 @@
 // Tables as a spreadsheet reads and writes them.
-import csv { ColumnFormat }
+import csv { ColumnFormat, Separator }
+import unicode
+
+pub type Heading = label | locality | folder | species | name | author | date | type | standing
+pub type Subject = specimens | names
+
+// `number` is the one that a spreadsheet shows beside the row.
+pub data Row { number: Int, cells: Map<Heading, Text> }
+
+// `ignored` says which columns aren't read.
+pub data Table { subject: Subject, rows: List<Row>, ignored: List<Text> }
+
+pub type Unreadable =
+  | no_subject
+  | repeated(Heading)
+  | too_wide(row: Int)
+  | malformed(line: Int, csv.ErrorKind)
 
 // Without it, Excel doesn't take the file for UTF-8.
 const byte_order_mark = "\u{feff}"
+
+// Tabs come first, so that a table of one column isn't split at the commas in its cells.
+const separators: List<Separator> = ['\t', ';', ',']
+
+// A spreadsheet puts a cell such as 51°30'26"N on the clipboard as it is, with no quotes round it.
+const leniency = csv.Leniency { quotes: :allow_stray, trim_around_quotes: true }
+
+pub fn Unreadable.message(self) -> Text {
+  match self {
+    :no_subject => "The first row needs the heading “label” for specimens, or “name” for names."
+    :repeated(heading) => "More than one column has the heading “{heading.name}”."
+    :too_wide(row) => "Row {row} has more cells than there are headings. A cell that has the separator in it needs quotes."
+    :malformed(line, kind) => "The table can't be read at line {line}: {kind.message()}."
+  }
+}
+
+fn Subject.headings(self) -> List<Heading> {
+  match self {
+    :specimens => [:label, :locality, :folder, :species]
+    :names => [:name, :author, :date, :type, :standing]
+  }
+}
+
+// The cell as it was written. It's empty if the table has no such column.
+pub fn Row.cell(self, heading: Heading) -> Str { @cells.get(heading) else "" }
+
+pub fn is_blank(cell: Str) -> Bool { unicode.trim(cell).is_empty() }
+
+pub fn read(text: Str) -> Table {
+  lines = filled_lines(text, separator_in(text)) catch error {
+    fail Unreadable.malformed(error.line, error.kind)
+  }
+
+  top = lines.first() else fail Unreadable.no_subject
+  subject = subject_of(top.cells) else fail Unreadable.no_subject
+  var columns = Map<Heading, Int>(), ignored = List<Text>()
+  for at, title in top.cells {
+    if heading_of(title, subject) is some(heading) {
+      if columns.has(heading) { fail Unreadable.repeated(heading) }
+      columns[heading] = at
+    } else if not is_blank(title) {
+      ignored.push(unicode.trim(title))
+    } else if lines.any(line => not is_blank(line.cell(at))) {
+      ignored.push("column {at + 1} (no heading)")
+    }
+  }
+
+  rows = lines[1..].map(line => {
+    number = line.number - top.number + 1
+    if line.cells.find_last_where(it => not is_blank(it)) is some(last) and last >= top.cells.size {
+      fail Unreadable.too_wide(number)
+    }
+
+    Row { number, cells: Map.of(columns.keys(), it => (it, unmarked(line.cell(columns[it])))) }
+  })
+
+  Table { subject, rows, ignored }
+}
+
+data Line { number: Int, cells: List<Text> }
+
+// A row may leave off its last cells.
+fn Line.cell(self, at: Int) -> Str { @cells.get(at) else "" }
+
+// The rows that aren't blank, or only the first of them.
+fn filled_lines(text: Str, separator: Separator, only_first: Bool = false) -> List<Line> {
+  repaired = csv.repair(text, separator, leniency)
+  var reader = csv.reader(repaired, separator), lines = List<Line>()
+  while reader.next() {
+    if reader.row.all(it => is_blank(it)) { continue }
+    lines.push(Line { number: reader.row_number, cells: reader.row })
+    if only_first { break }
+  }
+
+  lines
+}
+
+// If none finds a heading, the table is refused, and a guess helps to give the right reason.
+fn separator_in(text: Str) -> Separator {
+  fitting = separators.filter(it => headings_found(text, it) > 0)
+  fitting.min_by(it => -headings_found(text, it)) else csv.guess_separator(text)
+}
+
+// How many columns would be read, if the cells were split at this separator.
+fn headings_found(text: Str, separator: Separator) -> Int {
+  [top] = (filled_lines(text, separator, only_first: true) catch _ { return 0 }) else return 0
+  subject = subject_of(top.cells) else return 0
+  top.cells.count(title => heading_of(title, subject) is not none)
+}
+
+fn subject_of(titles: [Text]) -> Subject? {
+  if titles.any(it => heading_of(it, :specimens) == :label) { return :specimens }
+  if titles.any(it => heading_of(it, :names) == :name) { :names } else { none }
+}
+
+fn heading_of(title: Str, subject: Subject) -> Heading? {
+  subject.headings().first_where(it => it.name.equals_no_case_ascii(unicode.trim(title)))
+}
+
+// Takes off a ' only if `write` would have put it there, since "'t Hart 12" has one of its own.
+fn unmarked(cell: Str) -> Text {
+  plain = csv.unescape_formula(cell)
+  if plain == cell { return cell }
+  written = csv.rows(write([""], [[plain]]), ',') catch _ { panic("what's written can be read") }
+  if written.last() == [cell] { plain } else { cell }
+}
 
 // A cell that would run as a formula is marked with a '. So is one such as 007, which would become
 // a number, unless it's a date.
