@@ -4,7 +4,7 @@ import json { Json }
 import ./moves { Move }
 import ./names { Citation, Name, NameId, Spelling }
 import ./priority { Ruling }
-import ./specimens { GenusId, Group, Place, Sheet, Specimen, SpecimenId, read_alike }
+import ./specimens { GenusId, Group, Place, Sheet, Specimen, SpecimenId, label_key, read_alike }
 
 pub table Refusal | message: Str {
   label_taken     | "Another specimen has that collector and number."
@@ -106,6 +106,18 @@ pub fn Revision.labeled(self, label: Str) -> read Specimen? {
   }
 
   @specimens.first_where(it => read_alike(it.sheet.label, label))
+}
+
+// Finds what `labeled` does, but quickly enough for every row of a table.
+pub type LabelIndex { alike: Map<Text, List<Specimen>> }
+
+pub fn Revision.label_index(self) -> LabelIndex {
+  LabelIndex { alike: @specimens.group_by(it => label_key(it.sheet.label)) }
+}
+
+pub fn LabelIndex.find(self, label: Str) -> Specimen? {
+  alike = try @alike.get(label_key(label))
+  alike.first_where(it => it.sheet.label.equals_no_case_ascii(label)) else try alike.first()
 }
 
 pub fn Revision.type_of(self, name: Name) -> read Specimen {
@@ -292,6 +304,42 @@ pub fn Revision.add_specimen(edit self, sheet: Sheet) -> SpecimenId {
   @next_id += 1
   @specimens.push(Specimen { id, sheet })
   id
+}
+
+// Adds them all or none. It does what `add_specimen` would, without reading every label for each.
+pub fn Revision.add_specimens(edit self, sheets: [Sheet]) -> List<SpecimenId> {
+  require every sheet in sheets { sheet.is_labeled() }
+
+  claim fails == any at, sheet in sheets {
+    (any other in old @specimens { read_alike(other.sheet.label, sheet.label) })
+      or any earlier in 0..at { read_alike(sheets[earlier].label, sheet.label) }
+  }
+
+  claim if fails {
+    self == old self
+  } else {
+    result.size == sheets.size
+      and @specimens.size == old @specimens.size + sheets.size
+      and (every at, before in old @specimens {
+        @specimens[at] == before and not result.has(before.id)
+      })
+      and every at, sheet in sheets {
+        @specimens[old @specimens.size + at] == Specimen { id: result[at], sheet, place: none }
+      }
+  }
+
+  claim @names == old @names and @rulings == old @rulings
+
+  var taken = Set.of(@specimens.map(it => label_key(it.sheet.label)))
+  for sheet in sheets {
+    if not taken.add(label_key(sheet.label)) { fail Refusal.label_taken }
+  }
+
+  first_id = @next_id
+  @next_id += sheets.size
+  ids = List.filled_by(sheets.size, at => SpecimenId(first_id + at))
+  @specimens += List.filled_by(sheets.size, at => Specimen { id: ids[at], sheet: sheets[at] })
+  ids
 }
 
 pub fn Revision.correct_specimen(edit self, id: SpecimenId, sheet: Sheet) {

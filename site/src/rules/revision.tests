@@ -25,7 +25,8 @@ test "a label is the same label however it's typed" {
   label = disguised("Émile Müller 7")
   expect revision.add_specimen(Sheet { label }) fails Refusal.label_taken
   expect revision.correct_specimen(second, Sheet { label }) fails Refusal.label_taken
-  expect revision.labeled(label)?.id == first
+  expect revision.add_specimens([Sheet { label }]) fails Refusal.label_taken
+  expect revision.labeled(label)?.id == first and revision.label_index().find(label)?.id == first
   expect revision.correct_specimen(first, Sheet { label }) succeeds
 }
 
@@ -34,8 +35,23 @@ test "an older save with two labels that read alike still reads, and each sheet 
   var revision = json.decode<Revision>(text)
   for specimen in copy revision.specimens {
     expect revision.labeled(specimen.sheet.label)?.id == specimen.id
+    expect revision.label_index().find(specimen.sheet.label)?.id == specimen.id
     revision.correct_specimen(specimen.id, Sheet { ..specimen.sheet, locality: "Fell End" })
   }
+}
+
+test "adding several sheets at once is adding each in turn, or else none" {
+  labels = [each("Ito 2", "ITO 1", "Émile 1"), each("Ito 3", "ito  2", "émile 1")]
+  var together = with_sheets(["Ito 1"]), in_turn = with_sheets(["Ito 1"])
+  sheets = labels.map(label => Sheet { label })
+  ids = sheets.map(it => in_turn.add_specimen(it)) catch _ {
+    expect together.add_specimens(sheets) fails Refusal.label_taken
+    expect together == with_sheets(["Ito 1"])
+    return
+  }
+
+  expect together.add_specimens(sheets) == ids
+  expect together == in_turn
 }
 
 test "a name can't be entered twice, or without its type" {

@@ -59,10 +59,15 @@ pub fn Sheet.is_labeled(self) -> Bool { @label != "" and unicode.trim(@label) ==
 
 // Whether a reader would take them for one label, as they would "Émile  1" and "émile 1".
 pub fn read_alike(one: Str, other: Str) -> Bool {
+  claim result == (label_key(one) == label_key(other))
+
   one.equals_no_case_ascii(other) or label_key(one) == label_key(other)
 }
 
-fn label_key(label: Str) -> Text {
+// What labels that read alike have in common. It's slow, so to compare many labels, keep their keys.
+pub fn label_key(label: Str) -> Text { key_of_lower(label.lower_ascii()) }
+
+fn key_of_lower(label: Str) -> Text {
   var visible = ""
   for letter in label.chars {
     if not unicode.is_default_ignorable(letter) { visible.push_char(letter) }
