@@ -25,6 +25,8 @@ pub type Verdict =
 // `title` is the row's label or name, as it's written there.
 pub data Entry { row: Int, title: Text, verdict: Verdict }
 
+pub fn Entry.is_bad(self) -> Bool { @verdict is :bad(_) }
+
 // What a row is for. An old save may have two labels that read alike, and each can have a row.
 type Topic = entered_sheet(SpecimenId) | new_sheet(label_key: Text) | name(Spelling)
 
