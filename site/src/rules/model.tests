@@ -101,3 +101,37 @@ pub fn World.new_pairings(self) -> List<Text> {
     "{name} from {(try @winner(rank, sheet)).text()}"
   })
 }
+
+// A row's sheet is new if its number is the next. Its `species` has its usual capitals.
+pub data PlainRow { sheet: Int, folder: Text, species: Text }
+
+pub fn World.with_rows(self, rows: [PlainRow]) -> World {
+  var after = copy self
+  for row in rows {
+    if row.sheet >= @sheets.size {
+      after.sheets.push(PlainSheet { place: @place_for(row.species, rows), folder: row.folder })
+    } else if row.folder != "" {
+      after.sheets[row.sheet].folder = row.folder
+    }
+  }
+
+  after
+}
+
+// A new group is numbered by the first row that asks for it, well clear of those that there are.
+fn World.place_for(self, cell: Str, rows: [PlainRow]) -> (Int, Int)? {
+  [first_word, epithet] = cell.split(' ').list() else return none
+  if epithet.has('.') { return none }
+  if @names.first_where(it => it.text() == cell) is some(name) { return @sheets[name.sheet].place }
+  for at, sheet in @sheets {
+    if @name_of(:species, at) == cell { return sheet.place }
+  }
+
+  species = 100 + try rows.find_where(it => it.species == cell)
+  if @names.first_where(it => it.text() == first_word) is some(name)
+      and @sheets[name.sheet].place is some((genus, _)) {
+    return (genus, species)
+  }
+
+  (100 + try rows.find_where(it => it.species.starts_with(first_word)), species)
+}
