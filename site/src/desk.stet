@@ -6,6 +6,7 @@ import widgets/toasts
 import ./rules/effects { Effect }
 import ./rules/example
 import ./rules/folders
+import ./rules/imports { Preview }
 import ./rules/moves { Move }
 import ./rules/names { Name }
 import ./rules/premises { Premise }
@@ -80,6 +81,12 @@ pub fn reopen_tie(tied: [Name]) {
 
 pub fn finish_jobs() {
   change_or_warn("Mark the folders as done", :jobs(@jobs), it => it = folders.refiled(it))
+}
+
+// Fails if the revision is no longer the one that was previewed.
+pub fn carry_out(preview: Preview) {
+  after = preview.after else return
+  change("Import a table of {preview.subject.name}", :everything(preview.before), it => it = copy after)
 }
 
 pub fn undo() {

@@ -7,6 +7,7 @@ import widgets/dialog
 import widgets/menus { Menu, MenuItem }
 import widgets/toasts
 import ./desk
+import ./import_dialog { ImportDialog }
 import ./rules/downloads
 import ./rules/example
 import ./rules/report
@@ -15,6 +16,7 @@ import ./rules/revision { Revision }
 const undo_warning: Text = "Undo can bring back the present one until you leave the page, work in another tab or make {desk.most_undo_steps} more changes. To keep it, save it to a file first."
 
 var is_choosing_file = false
+var is_importing = false
 var problem: Text? = none
 
 pub view FileMenu() {
@@ -27,6 +29,7 @@ pub view FileMenu() {
     </MenuItem>
     <MenuItem on.click={copy_report()}>"Copy the report"</MenuItem>
     <hr/>
+    <MenuItem on.click={@is_importing = true}>"Import a table…"</MenuItem>
     <MenuItem on.click={download("specimens.csv", downloads.specimens_table(desk.revision))}>
       "Download the specimens as a table"
     </MenuItem>
@@ -54,6 +57,7 @@ pub view FileMenu() {
     </MenuItem>
   </Menu>
   if @is_choosing_file { <OpenDialog/> }
+  if @is_importing { <ImportDialog on.close={@is_importing = false}/> }
 }
 
 view OpenDialog() {

@@ -27,3 +27,9 @@ pub fn move_sheets(tab: BrowserTab, labels: [Str], items: [Str]) {
 pub fn lump(tab: BrowserTab, from: Str, into: Str) {
   pick(tab, "Actions for {from}", ["Lump with", into])
 }
+
+pub fn preview_pasted(tab: BrowserTab, rows: [Str]) {
+  pick(tab, "File", ["Import a table…"])
+  tab.type("Cells from a spreadsheet", rows.join("\n"))
+  tab.click("Preview")
+}

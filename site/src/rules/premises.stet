@@ -12,6 +12,7 @@ pub type Premise =
   | specimen(Specimen)  // Only what's on its sheet matters, and not where it's placed.
   | move(Move, involved: List<Specimen>)
   | jobs(List<Job>)
+  | everything(Revision)
 
 pub fn of_move(revision: Revision, move: Move) -> Premise { :move(move, involved(revision, move)) }
 
@@ -36,5 +37,6 @@ pub fn Premise.check(self, revision: Revision) {
     }
     :move(move, seen) => if involved(revision, move) != seen { fail Refusal.changed }
     :jobs(seen) => if folders.jobs(revision) != seen { fail Refusal.changed }
+    :everything(seen) => if revision != seen { fail Refusal.changed }
   }
 }
