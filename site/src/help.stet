@@ -19,6 +19,7 @@ pub view Help(on.close) {
       <Rule/>
       <ThingsToTry/>
     </div>
+    <Tables/>
   </dialog.Dialog>
 }
 
@@ -72,4 +73,46 @@ view ThingsToTry() {
     <h3>"Keys"</h3>
     <shortcuts.Sheet commands={keys.commands}/>
   </div>
+}
+
+view Tables() {
+  <h3>"Tables from a spreadsheet"</h3>
+  <p>
+    "File imports pasted cells or a UTF-8 file, separated by commas, semicolons or tabs. The first row has the headings, in any order, and other columns are ignored. Import the specimens before the names whose types they are."
+  </p>
+  <ul>
+    <li>
+      "A table of specimens has "
+      <strong>"label"</strong>
+      ", and may have "
+      <strong>"locality"</strong> ", "
+      <strong>"folder"</strong>
+      " and "
+      <strong>"species"</strong> "."
+    </li>
+    <li>
+      "A table of names has "
+      <strong>"name"</strong>
+      ". A new name also needs "
+      <strong>"author"</strong> ", "
+      <strong>"date"</strong>
+      " (1843, 1843-05 or 1843-05-21) and "
+      <strong>"type"</strong>
+      " (a label). Its "
+      <strong>"standing"</strong>
+      " is ordinary, unless you write protected or rejected."
+    </li>
+    <li>
+      "A row for something already entered corrects it, and a blank cell leaves that detail alone. An entered sheet never moves, and a name never changes its type."
+    </li>
+    <li>
+      "A new sheet goes to wherever the type of its species' name is, or to the species that bears that new pairing. Otherwise the sheets with the same genus and epithet make a new species, in the genus that holds the type of the first word, or else in a new one. With anything else, such as “Velmora sp.”, a sheet is unsorted. The cell only groups sheets, and names nothing."
+    </li>
+    <li>
+      "You see a preview first. Nothing is imported while a row is bad, and one Undo takes it all back."
+    </li>
+    <li>
+      "File also downloads both tables, with the name that each sheet's species now bears, the names that it's the type of, and each name's status and accepted name. A cell that would run as a formula or lose its zeros gets a ' before it, which an import takes off."
+    </li>
+  </ul>
 }
