@@ -30,6 +30,6 @@ pub fn lump(tab: BrowserTab, from: Str, into: Str) {
 
 pub fn preview_pasted(tab: BrowserTab, rows: [Str]) {
   pick(tab, "File", ["Import a table…"])
-  tab.type("Cells from a spreadsheet", rows.join("\n"))
+  tab.paste("Cells from a spreadsheet", rows.join("\n"))
   tab.click("Preview")
 }

@@ -4,7 +4,7 @@ import ./rules/helpers { citation, genus_of }
 import ./rules/moves { Move, Target }
 import ./rules/revision { Revision }
 import ./rules/specimens { Sheet }
-import ./steps { lump }
+import ./steps { lump, preview_pasted }
 
 with test_tabs
 
@@ -40,4 +40,18 @@ test "a revision of 600 specimens can be worked on" {
   expect tab.texts(css(".totals")) == ["305 names entered: 123 accepted, 182 synonyms, 0 unplaced"]
   tab.click(role(:tab, "Folders 32"))
   expect tab.count(css("figure path")) == 600
+}
+
+test "a table of 2,000 specimens can be imported, and imported again" {
+  set_time_limit(240s)
+  tab = open_tab("/")
+  tab.point_at(css("h1"), 5, 5)
+  rows = List.filled_by(2000, at => "Émile {at}\tGenus{word(at % 10)} sp{word(at % 500)}")
+  cells = "label\tspecies\n" + rows.join("\n")
+  preview_pasted(tab, [cells])
+  expect tab.texts(css(".stats dd")) == ["2,000", "0", "0", "0"]
+  tab.click("Import")
+  expect [".genus", ".species", ".specimen"].map(it => tab.count(css(it))) == [12, 507, 2019]
+  preview_pasted(tab, [cells])
+  expect tab.texts(css(".stats dd")) == ["0", "0", "2,000", "0"]
 }
