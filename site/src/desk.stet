@@ -86,7 +86,11 @@ pub fn finish_jobs() {
 // Fails if the revision is no longer the one that was previewed.
 pub fn carry_out(preview: Preview) {
   after = preview.after else return
-  change("Import a table of {preview.subject.name}", :everything(preview.before), it => it = copy after)
+  change(
+    "Import a table of {preview.subject.name}",
+    :everything(preview.before),
+    it => it = copy after,
+  )
 }
 
 pub fn undo() {

@@ -23,7 +23,9 @@ pub view ImportPreview(preview: Preview) {
       </p>
       <Notes label="Bad rows" title={title} words="Reason" entries={@bad}/>
     }
-    <h3>if @bad.is_empty() { "Rows of {preview.subject.name}" } else { "The other rows" }</h3>
+    <h3>
+      if @bad.is_empty() { "Rows of {preview.subject.name}" } else { "The other rows" }
+    </h3>
     <dl class="stats">
       <Count label="To add" count={preview.added()}/>
       <Count label="To correct" count={@corrected.size}/>
@@ -50,7 +52,12 @@ view Count(label: Str, count: Int) {
 }
 
 fn note_on(entry: Entry) -> Note {
-  words = if entry.verdict is :bad(fault) { fault.message() } else { entry.verdict.corrections().join(" ") }
+  words = if entry.verdict is :bad(fault) {
+    fault.message()
+  } else {
+    entry.verdict.corrections().join(" ")
+  }
+
   Note { row: entry.row, title: entry.title, words }
 }
 

@@ -30,7 +30,37 @@ pub fn Entry.is_bad(self) -> Bool { @verdict is :bad(_) }
 // What a row is for. An old save may have two labels that read alike, and each can have a row.
 type Topic = entered_sheet(SpecimenId) | new_sheet(label_key: Text) | name(Spelling)
 
+// Each correction is of something that's entered, and leaves its label or its spelling alone. No
+// two are of the same thing.
+pub spec fn correct_each_once(revision: Revision, judged: [Entry]) -> Bool {
+  (every entry in judged { corrects_only_entered(revision, entry.verdict) })
+    and every i, a in judged {
+      every j, b in judged {
+        i == j or corrected(a.verdict) is none or corrected(a.verdict) != corrected(b.verdict)
+      }
+    }
+}
+
+spec fn corrects_only_entered(revision: Revision, verdict: Verdict) -> Bool {
+  match verdict {
+    :corrected_sheet(was, now) => revision.specimens.has(was)
+      and now == Sheet { ..was.sheet, locality: now.locality, folder: now.folder }
+    :corrected_name(was, now) => revision.names.has(was) and now.spelling == was.spelling
+    else => true
+  }
+}
+
+spec fn corrected(verdict: Verdict) -> Topic? {
+  match verdict {
+    :corrected_sheet(was, _) => :entered_sheet(was.id)
+    :corrected_name(was, _) => :name(was.spelling)
+    else => none
+  }
+}
+
 pub fn judge(revision: Revision, source: Table) -> List<Entry> {
+  claim correct_each_once(revision, result)
+
   labels = revision.label_index()
   heading: Heading = if source.subject == :specimens { :label } else { :name }
   twins = repeated_rows(source, labels)
@@ -46,11 +76,34 @@ pub fn judge(revision: Revision, source: Table) -> List<Entry> {
 
 // For each row that's for the same label or name as another, the number of another.
 fn repeated_rows(source: Table, labels: LabelIndex) -> Map<Int, Int> {
-  var twins = Map<Int, Int>()
-  for about, rows in source.rows.group_by(row => topic(row, source.subject, labels)) {
-    if about is none or rows.size == 1 { continue }
-    for at, row in rows {
-      twins[row.number] = rows[if at == 0 { 1 } else { 0 }].number
+  claim every i, a in source.rows {
+    every j, b in source.rows {
+      if i != j
+          and topic(a, source.subject, labels) is some(about)
+          and topic(b, source.subject, labels) == about {
+        result.has(a.number)
+      }
+    }
+  }
+
+  var first_rows = Map<Topic, Int>(), twins = Map<Int, Int>()
+  for at, row in source.rows {
+    invariant every i in 0..at {
+      if topic(source.rows[i], source.subject, labels) is some(seen) {
+        first_rows.get(seen) is some(first)
+          and (twins.has(source.rows[i].number)
+            or (first == source.rows[i].number and every j in 0..at {
+              j == i or topic(source.rows[j], source.subject, labels) != seen
+            }))
+      }
+    }
+
+    about = topic(row, source.subject, labels) else continue
+    if first_rows.get(about) is some(first) {
+      twins[row.number] = first
+      if not twins.has(first) { twins[first] = row.number }
+    } else {
+      first_rows[about] = row.number
     }
   }
 
@@ -69,6 +122,9 @@ fn topic(row: Row, subject: Subject, labels: LabelIndex) -> Topic? {
 }
 
 fn judge_row(revision: Revision, labels: LabelIndex, subject: Subject, row: Row) -> Verdict {
+  claim if corrected(result) is some(about) { topic(row, subject, labels) == about }
+  claim if labels == revision.label_index() { corrects_only_entered(revision, result) }
+
   match subject {
     :specimens => judge_specimen(revision, labels, row)
     :names => judge_name(revision, labels, row)
@@ -115,7 +171,7 @@ fn judge_name(revision: Revision, labels: LabelIndex, row: Row) -> Verdict {
 
   draft = filled_in(entered, row) else return :bad(:bad_standing)
   if draft == entered { return :unchanged }
-  now = draft.citation()
+  now = Citation { ..draft.citation(), spelling: was.spelling }
   if Name(was.id, was.type_specimen, now) == was { :unchanged } else { :corrected_name(was, now) }
 }
 

@@ -112,6 +112,10 @@ pub fn Revision.labeled(self, label: Str) -> read Specimen? {
 pub type LabelIndex { alike: Map<Text, List<Specimen>> }
 
 pub fn Revision.label_index(self) -> LabelIndex {
+  claim every label: Text {
+    if result.find(label) is some(found) { @specimens.has(found) }
+  }
+
   LabelIndex { alike: @specimens.group_by(it => label_key(it.sheet.label)) }
 }
 
@@ -331,7 +335,18 @@ pub fn Revision.add_specimens(edit self, sheets: [Sheet]) -> List<SpecimenId> {
   claim @names == old @names and @rulings == old @rulings
 
   var taken = Set.of(@specimens.map(it => label_key(it.sheet.label)))
-  for sheet in sheets {
+  for at, sheet in sheets {
+    invariant every key: Text {
+      taken.has(key)
+        == ((any it in @specimens { label_key(it.sheet.label) == key })
+          or any earlier in 0..at { label_key(sheets[earlier].label) == key })
+    }
+
+    invariant every done in 0..at {
+      (every other in @specimens { not read_alike(other.sheet.label, sheets[done].label) })
+        and every earlier in 0..done { not read_alike(sheets[earlier].label, sheets[done].label) }
+    }
+
     if not taken.add(label_key(sheet.label)) { fail Refusal.label_taken }
   }
 

@@ -64,7 +64,8 @@ pub fn read_alike(one: Str, other: Str) -> Bool {
   one.equals_no_case_ascii(other) or label_key(one) == label_key(other)
 }
 
-// What labels that read alike have in common. It's slow, so to compare many labels, keep their keys.
+// What labels that read alike have in common. It's slow, so to compare many labels, keep their
+// keys.
 pub fn label_key(label: Str) -> Text { key_of_lower(label.lower_ascii()) }
 
 fn key_of_lower(label: Str) -> Text {
