@@ -40,6 +40,7 @@ spec fn loses_nothing(before: Revision, after: Revision) -> Bool {
     }
 }
 
+// Whatever was entered is as it was, or else as one of the rows corrects it.
 spec fn corrects_only_as_listed(before: Revision, after: Revision, listed: [Entry]) -> Bool {
   after.specimens.size >= before.specimens.size
     and after.names.size >= before.names.size
@@ -107,6 +108,7 @@ fn carried_out(before: Revision, judged: [Entry]) -> Revision {
 
   var after = placing.with_arrivals(before, judged.filter_map(it => arrival(it)))
   for at, entry in judged {
+    // No row undoes another's work, since what's added lies past all that a row can correct.
     invariant every it in judged {
       if it.verdict is :new_sheet(sheet, _) {
         any place in before.specimens.size..after.specimens.size {

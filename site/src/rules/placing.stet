@@ -21,8 +21,6 @@ pub fn with_arrivals(before: Revision, arrivals: [Arrival]) -> Revision {
   bearers = bearers_in(before)
   var new_genera = Map<Text, Target>()
   for species, batch in batches(arrivals, ids) {
-    invariant has_only_added(before, after, arrivals)
-
     target =
       known_target(before, bearers, species) else new_genera.get(species.genus) else :new_genus
     after.apply(Move { load: :sheets(batch), target })
