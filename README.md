@@ -98,6 +98,14 @@ These hold for every revision. They say nothing of a call that panics.
 - A name of the winner's standing whose date overlaps the winner's only loses by a ruling, against it or against an eligible name that's earlier still.
 - Choosing any name that's offered makes it the winner, and reopening the tie offers them all again.
 
+**Imports** (imports.stet, entries.stet, placing.stet)
+
+A preview holds what's said of each row, and the whole revision that the import would leave. These are about those two. Reading the rows, judging them and placing the new sheets are only tested.
+
+- There's a revision to import exactly when no row is listed as bad.
+- It has every addition and correction that's listed, and no other. No correction changes a label or a spelling.
+- It has every sheet that was entered, in the same place, every name, with the same type, and every choice between two entered names.
+
 **Saving** (app.stet)
 
 - Every handler reads the browser's save again before it writes it, and there's only one way to write. The proof relies on Stet's experimental model of pages. That another tab's work then survives is only tested, and a browser can still lose one of two saves that come within a few milliseconds.
@@ -106,7 +114,8 @@ These hold for every revision. They say nothing of a call that panics.
 
 - A file or a save is only read if every name has its type and is spelled as the form would spell it, no label is empty or has a space at either end, no label, spelling or id is repeated, no species is in two genera, and no rulings go both ways.
 - An edit panics if it's given a label or a spelling that's malformed in those ways. The functions that read the forms are proved never to return one. An edit also panics if the ids have run out, which takes a file whose `next_id` was set by hand to the largest integer.
-- A decision is only carried out if what it was about is still as this tab showed it (premises.stet).
+- A decision is only carried out if what it was about is still as this tab showed it (premises.stet). For an import, that's the whole revision.
+- An import is made of the same kinds of edit as the forms and moves make. If one of them refused a row that wasn't listed as bad, the preview would panic, and nothing would change.
 
 ## What's only tested
 
@@ -115,16 +124,21 @@ These hold for every revision. They say nothing of a call that panics.
 - That every group is listed once, that each synonym is under its accepted name, why a name is unplaced, the totals, the list of new pairings, and which names a forecast mentions. These are compared with a separate, plain model after each step of random sessions, which have years, months and days, every kind of move, choices and corrections.
 - The rest of the checklist's order and wording, by examples.
 - The folder jobs, and the sheets that wait. A simulated curator does the jobs in order on random revisions, and has to end with each sheet under its name.
+- Reading a table, which rows are bad and why, and what the downloads say, by examples. The downloads haven't been opened in a real spreadsheet.
+- Where new sheets go, what a row corrects and the preview's counts, which are compared with the plain model on random tables. After each, importing the same table or either download has to change nothing. So does a download whose cells have random text.
 - That a saved revision reads back the same, including one from the page's first version.
-- All that the page draws and does, including which values it hands to the rules: dragging by mouse and finger, the forecast, menus, keys, forms, the buttons of a tie, undo, files, saving, two tabs at once, and the drawing of threads.
+- All that the page draws and does, including which values it hands to the rules: dragging by mouse and finger, the forecast, menus, keys, forms, the buttons of a tie, undo, files, an import's preview, saving, two tabs at once, and the drawing of threads.
 
 One test has 600 specimens and 305 names. At that size, a move took a third of a second in the built page, and lumping two genera under one. With 2,000 specimens and 800 names, they took two seconds and four.
 
+Another imports 2,000 specimens in 500 species. In the built page, the preview took under a second and the import under three. The names are what's slow: where each of 2,000 sheets was a named species, correcting them all took 6 seconds to preview and up to 20 to import.
+
 ## The code
 
-site/src/rules/ has no vars or views. Begin with revision.stet, which is all that's saved, and go on to priority.stet, naming.stet and checklist.stet. ties.stet has only proofs. model.tests is the plain model, and sessions.tests compares the page's rules with it. In site/src/, desk.stet has the open revision and its history, hand.stet has dragging, and the rest are mostly views.
+site/src/rules/ has no vars or views. Begin with revision.stet, which is all that's saved, and go on to priority.stet, naming.stet and checklist.stet. ties.stet has only proofs. An import goes from spreadsheet.stet through entries.stet and placing.stet to imports.stet. model.tests is the plain model, and sessions.tests and random_imports.tests compare the page's rules with it. In site/src/, desk.stet has the open revision and its history, hand.stet has dragging, and the rest are mostly views.
 
-The page uses Stet's look, icons, panes, data table, undo, uploads, dialogs, toasts, tabs, menus, tooltips, shortcuts and combobox. Two parts that might have fitted were left:
+The page uses Stet's look, icons, panes, data table, undo, uploads, dialogs, toasts, tabs, menus, tooltips, shortcuts and combobox. Three parts that might have fitted were left:
 
 - **extra/sortable's lists and boards** put rows in order, one at a time. Here order means nothing, several sheets move at once, and one species is dropped onto another. The page does use that package's `dragging`.
 - **extra/tree_view** moves one row at a time into any branch. Here a drop may merge two groups or create one, and the sheets have to lie side by side to be compared.
+- **extra/data_table's grid** pastes into rows that are already there, and only if the cells fit. An import has its own headings and any number of rows, so it's pasted into a plain field. Its bad rows and corrections are data tables.
