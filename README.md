@@ -13,6 +13,7 @@ It's written in Stet, whose pages are experimental, and has only been tried in C
 
 - **Drag a sheet** onto a species, or onto a genus to start a new species. A sheet with a red tag is a type, and carries that name. Click several sheets to drag them together.
 - **Drag a species or a genus** by its heading, to lump it or transfer it. Before you let go, a card says what the drop would do to the names.
+- The foot of the page says what each change did to the names. Where more than three species are left with no type, one sentence gives their number, and likewise for genera. A drag's card and an import's preview do the same.
 - Every move is also in a menu, and the last 200 changes can be undone, until you leave the page or make a change in another tab.
 - **Checklist, Pairings and Folders** follow each move. **File** downloads all three as a report, saves or opens a revision, or starts an empty one.
 - **File** also imports a table of specimens or names from a spreadsheet, and downloads both as tables.
@@ -36,11 +37,28 @@ This is far simpler than the real Code of nomenclature. These were our choices, 
 - A choice between tied names holds whenever they meet again. A third tied name asks afresh, unless one of the three has already been chosen over both the others.
 - If two species would get the same new pairing, neither does, until you enter it for one of them or reject one of the names.
 - A published pairing competes by its own date, so enter the name that it was based on too.
-- Epithets keep their endings in any genus, and there are no other ranks. Correcting a genus's spelling doesn't respell the species that were published in it, so each is a new pairing until it's corrected too.
+- Epithets keep their endings in any genus, and there are no other ranks.
 - No two names share a spelling, and no two specimens a label. Labels count as the same if they differ only in capitals, extra spaces, invisible characters or how an accent was typed. A type's label can be corrected, but a type can't be deleted before its names. A group goes when its last sheet leaves.
 - If another tab has changed the name, the sheets or the folder jobs that a decision is about, the decision is refused and the page says so. A form keeps what you typed, but has to be opened again.
 - A sheet stays in its present folder until its species has a name. A folder's label keeps the capitals that you type, unless it's made of a genus and an epithet that have been entered.
 - A file that breaks one of the rules under "Checked as it runs" is refused whole, and not repaired. If the browser's own save does, the page says so and shows the example, or the last revision that it could read. From then on, **File** can download the latest such save, to be mended by hand and opened.
+
+## Correcting a genus
+
+When a genus's name is corrected to another single word, every entered species name that begins with the old word gets the new one. That includes synonyms and rejected or unplaced names, wherever their types lie. Each keeps its epithet, author, date, standing and type, and any choice made in a tie.
+
+- A correction respells the genus and all of its species names, as one step of Undo, or changes nothing. If it can't be made, the form says why and keeps what was typed.
+- It moves no sheet, and changes no name that begins with another word. Folders keep their labels, so **Folders** lists the ones to relabel.
+- Before saving, the form says how many species names will be respelled, if any. An author, date or standing that's changed in the same form is for the genus alone.
+- Afterwards, one sentence gives the old word, the new word and that number. A name isn't reported as gone or as newly accepted just for being respelled.
+- Correcting a species' name, turning a genus's name into a species' name, and importing a table respell no other name.
+
+These were our choices, and are open to question too.
+
+- If a respelled species name would be one that's already entered, the whole correction is refused, and the form names the first such pair. The two are never merged, even if they have the same type.
+- Undo and Redo report a respelling in the same one sentence.
+- A new pairing in that genus isn't an entered name, so it isn't counted. It takes the new word too, and has a sentence of its own, as every pairing does that wasn't needed before.
+- The form's number follows another tab's changes. If one that this tab hasn't heard of alters which names would be respelled, Save is refused once, and the form shows the new number.
 
 ## Tables
 
