@@ -82,6 +82,36 @@ test "pasted cells are counted, and are all unchanged the second time" {
   expect tab.is_disabled("Undo") and name_over(tab, "Roe 2") == ""
 }
 
+test "four new species with no type get one sentence, and three get one each" {
+  set_time_limit(120s)
+  (epithets, expected): (List<Text>, List<Text>) = each(
+    (
+      ["alba", "nana", "rubra", "vera"],
+      [
+        "A genus of 8 sheets has no type, so it's unnamed.",
+        "4 species have no type, so they're unnamed.",
+      ],
+    ),
+    (
+      ["alba", "nana", "rubra"],
+      [
+        "A genus of 6 sheets has no type, so it's unnamed.",
+        "A species of 2 sheets has no type, so it's unnamed.",
+        "A species of 2 sheets has no type, so it's unnamed.",
+        "A species of 2 sheets has no type, so it's unnamed.",
+      ],
+    ),
+  )
+  tab = open_tab("/")
+  pick(tab, "File", ["Start an empty revision"])
+  tab.click("Start over")
+  rows = epithets.map(it => "{it} 1,Arda {it}\n{it} 2,Arda {it}")
+  preview_pasted(tab, ["label,species", rows.join("\n")])
+  expect forecast(tab) == expected
+  tab.click("Import")
+  expect steps.news(tab) == ["Import a table of specimens"] + expected
+}
+
 test "bad rows are listed, and nothing can be imported until they're mended" {
   set_time_limit(120s)
   rows: List<Str> = [

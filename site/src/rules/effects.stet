@@ -6,6 +6,9 @@ import ./specimens { Group }
 import ./status { Status, status }
 import ./taxa
 
+// Of each rank. Any more are only counted.
+const most_typeless_listed = 3
+
 // Each is drawn as one sentence, in which the names are in italics.
 pub data Effect { subject: Spelling? = none, words: Text, object: Spelling? = none }
 
@@ -73,7 +76,18 @@ fn typeless(revision: Revision) -> List<taxa.Taxon> {
 
 fn newly_typeless(before: Revision, after: Revision) -> List<Effect> {
   known = typeless(before).map(it => it.group)
-  typeless(after).filter(it => not known.has(it.group)).map(it => Effect {
+  found = typeless(after).filter(it => not known.has(it.group))
+  on_typeless(found.filter(it => it.group is :genus(_)), "genera")
+    + on_typeless(found.filter(it => it.group is :species(_)), "species")
+}
+
+fn on_typeless(of_one_rank: [taxa.Taxon], plural: Str) -> List<Effect> {
+  if of_one_rank.size > most_typeless_listed {
+    count = of_one_rank.size.with_commas()
+    return [Effect { words: "{count} {plural} have no type, so they're unnamed" }]
+  }
+
+  of_one_rank.map(it => Effect {
     words: "A {it.group.rank()} of {it.members.size.with_noun("sheet", "sheets")} has no type, so it's unnamed",
   })
 }

@@ -1,5 +1,7 @@
 import ./example { lanternworts }
 import ./helpers { genus_of, joined, lumped, named, sheets, species_of, split, transferred }
+import ./moves { Target }
+import ./specimens { Sheet }
 
 fn told(after: Revision) -> List<Text> {
   between(lanternworts(), after)
@@ -12,6 +14,36 @@ test "a split tells of the name that comes back, or of the species that's left w
   expect told(split(lanternworts(), ["Ashby 12"])) == ["Velmora flavida is accepted"]
   expect told(split(lanternworts(), ["Pardoe 51"]))
     == ["A species of 2 sheets has no type, so it's unnamed"]
+}
+
+// The example, with a sheet more for each target.
+fn with_new_groups(targets: [Target]) -> Revision {
+  var it = lanternworts()
+  for at, target in targets {
+    id = it.add_specimen(Sheet { label: "Roe {at}" })
+    it.apply(Move { load: :sheets([id]), target })
+  }
+
+  it
+}
+
+test "more than three groups of a rank that have no type are counted, and not listed" {
+  in_velmora = Target.into(genus_of(lanternworts(), "Ashby 12"))
+  a_genus: Text = "A genus of 1 sheet has no type, so it's unnamed"
+  a_species: Text = "A species of 1 sheet has no type, so it's unnamed"
+  three = List.filled(3, Target.new_genus)
+  expect told(with_new_groups(three)) == List.filled(3, a_genus) + List.filled(3, a_species)
+  expect told(with_new_groups(three + [in_velmora]))
+    == List.filled(3, a_genus) + ["4 species have no type, so they're unnamed"]
+  expect told(with_new_groups(three + [:new_genus, in_velmora]))
+    == ["4 genera have no type, so they're unnamed", "5 species have no type, so they're unnamed"]
+}
+
+test "groups that had no type already aren't counted again" {
+  in_velmora = Target.into(genus_of(lanternworts(), "Ashby 12"))
+  (four, five) = (List.filled(4, in_velmora), List.filled(5, in_velmora))
+  expect between(with_new_groups(four), with_new_groups(five))
+    == [Effect { words: "A species of 1 sheet has no type, so it's unnamed" }]
 }
 
 test "a type that joins an unnamed species is said to name it" {
