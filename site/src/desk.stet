@@ -49,7 +49,7 @@ pub fn change(decision: Str, premise: Premise, make_change: fn(edit Revision) fa
 // For a decision that has no form to show a refusal in.
 fn change_or_warn(decision: Str, premise: Premise, make_change: fn(edit Revision)) {
   change(decision, premise, make_change) catch refusal {
-    toasts.show(refusal.message, kind: :warning)
+    toasts.show(refusal.message(), kind: :warning)
   }
 }
 

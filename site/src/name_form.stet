@@ -51,7 +51,7 @@ fn submit() {
   save() catch error {
     @problem = match error {
       Mistake(mistake) => mistake.message
-      Refusal(refusal) => refusal.message
+      Refusal(refusal) => refusal.message()
     }
   }
 }
@@ -63,7 +63,7 @@ fn delete() {
     :names([name]),
     it => it.remove_name(name.id),
   ) catch refusal {
-    @problem = refusal.message
+    @problem = refusal.message()
     return
   }
 

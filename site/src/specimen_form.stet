@@ -39,7 +39,7 @@ fn submit() {
   save() catch error {
     @problem = match error {
       Mistake(mistake) => mistake.message
-      Refusal(refusal) => refusal.message
+      Refusal(refusal) => refusal.message()
     }
   }
 }
@@ -51,7 +51,7 @@ fn delete() {
     :specimen(specimen),
     it => it.remove_specimen(specimen.id),
   ) catch refusal {
-    @problem = refusal.message
+    @problem = refusal.message()
     return
   }
 

@@ -78,3 +78,16 @@ pub fn marked(take revision: Revision, spelling: Str, standing: Standing) -> Rev
 
   revision
 }
+
+// Corrects a name's spelling, and nothing else about it.
+pub fn respelled(take revision: Revision, was: Str, now: Str) -> Revision {
+  name = named(revision, was)
+  revision.correct_name(name.id, Citation {
+    spelling: Spelling.parse(now) else panic("that isn't a name"),
+    author: name.author,
+    date: name.date,
+    standing: name.standing,
+  })
+
+  revision
+}

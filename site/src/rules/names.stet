@@ -29,6 +29,9 @@ pub data Name {
 
 pub Name is Json
 
+// A genus's name is corrected from one word to another, and its species' names follow.
+pub data Respelling { from: Text, to: Text }
+
 pub fn Name.new(id: NameId, type_specimen: SpecimenId, take citation: Citation) -> Name {
   Citation { spelling, author, date, standing } = take citation
   Name { id, type_specimen, spelling, author, date, standing }
@@ -90,6 +93,16 @@ pub fn Spelling.parse(text: Str) -> Spelling? {
     [genus, epithet] => Spelling { genus: capitalized(genus), epithet }
     else => none
   }
+}
+
+// None unless both are names of genera, and they differ.
+pub fn Respelling.between(was: Spelling, now: Spelling) -> Respelling? {
+  if was.epithet is not none or now.epithet is not none or was == now { return none }
+  Respelling { from: was.genus, to: now.genus }
+}
+
+pub fn Respelling.applied_to(self, spelling: Spelling) -> Spelling {
+  if spelling.genus == @from { Spelling { ..spelling, genus: @to } } else { spelling }
 }
 
 fn is_latin(word: Str) -> Bool {

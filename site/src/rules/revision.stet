@@ -2,16 +2,27 @@
 // naming.stet works it out from where the type specimens are.
 import json { Json }
 import ./moves { Move }
-import ./names { Citation, Name, NameId, Spelling }
+import ./names { Citation, Name, NameId, Respelling, Spelling }
 import ./priority { Ruling }
 import ./specimens { GenusId, Group, Place, Sheet, Specimen, SpecimenId, label_key, read_alike }
 
-pub table Refusal | message: Str {
-  label_taken     | "Another specimen has that collector and number."
-  name_taken      | "That name has already been entered."
-  is_a_type       | "This specimen is a type, so it has to stay for as long as its names do."
-  missing         | "That has been deleted, perhaps in another tab."
-  changed         | "Another tab has changed that since you saw it. Look at it again first."
+pub type Refusal =
+  | label_taken
+  | name_taken
+  | respelling_taken(was: Spelling, now: Spelling)
+  | is_a_type
+  | missing
+  | changed
+
+pub fn Refusal.message(self) -> Text {
+  match self {
+    :label_taken => "Another specimen has that collector and number."
+    :name_taken => "That name has already been entered."
+    :respelling_taken(was, now) => "{was.text()} would become {now.text()}, which has already been entered. Correct or delete one of the two first."
+    :is_a_type => "This specimen is a type, so it has to stay for as long as its names do."
+    :missing => "That has been deleted, perhaps in another tab."
+    :changed => "Another tab has changed that since you saw it. Look at it again first."
+  }
 }
 
 pub type Revision {
@@ -448,6 +459,23 @@ pub fn Revision.add_name(edit self, citation: Citation, type_specimen: SpecimenI
   @rulings.retain(ruling => not ruling.is_about(id))
 }
 
+// The species' names that would be respelled if the name `was` were corrected to `now`.
+pub fn Revision.followers(self, was: Spelling, now: Spelling) -> List<Spelling> {
+  respelling = Respelling.between(was, now) else return []
+  @names
+    .filter(it => not it.is_genus() and it.spelling.genus == respelling.from)
+    .map(it => it.spelling)
+}
+
+// Whether `name` is of a species that was published in `genus`, which is getting another word.
+spec fn follows(name: Name, genus: Name, now: Spelling) -> Bool {
+  genus.spelling.epithet is none
+    and now.epithet is none
+    and now.genus != genus.spelling.genus
+    and name.spelling.epithet is not none
+    and name.spelling.genus == genus.spelling.genus
+}
+
 pub fn Revision.correct_name(edit self, id: NameId, citation: Citation) {
   require citation.spelling.is_well_formed()
 
@@ -457,16 +485,30 @@ pub fn Revision.correct_name(edit self, id: NameId, citation: Citation) {
     @names[at].id == before.id and @names[at].type_specimen == before.type_specimen
   }
 
+  spec word = citation.spelling.genus
   spec is_here = any name in old @names { name.id == id }
   spec is_taken = any name in old @names { name.id != id and name.spelling == citation.spelling }
+  spec would_clash = any genus in old @names {
+    genus.id == id and any name in old @names {
+      follows(name, genus, citation.spelling)
+        and any other in old @names { other.spelling == Spelling { ..name.spelling, genus: word } }
+    }
+  }
 
-  // It's made as it was given, and to that name alone.
-  claim succeeds == (is_here and not is_taken)
-  claim every at, before in old @names {
-    if succeeds and before.id == id {
-      @names[at].is_cited_as(citation)
-    } else {
-      @names[at] == before
+  // It's made as it was given. A genus's species get its new word, and nothing else changes.
+  claim succeeds == (is_here and not is_taken and not would_clash)
+  claim if fails { self == old self }
+  claim every target in old @names {
+    if succeeds and target.id == id {
+      every at, before in old @names {
+        if before.id == id {
+          @names[at].is_cited_as(citation)
+        } else if follows(before, target, citation.spelling) {
+          @names[at] == Name { ..before, spelling: Spelling { ..before.spelling, genus: word } }
+        } else {
+          @names[at] == before
+        }
+      }
     }
   }
 
@@ -477,6 +519,15 @@ pub fn Revision.correct_name(edit self, id: NameId, citation: Citation) {
   }
 
   at = @names.find_where(name => name.id == id) else fail Refusal.missing
+  if Respelling.between(@names[at].spelling, citation.spelling) is some(respelling) {
+    for was in @followers(@names[at].spelling, citation.spelling) {
+      now = respelling.applied_to(was)
+      if @spelled(now) is not none { fail Refusal.respelling_taken(was, now) }
+    }
+
+    @names = @names.map(it => Name { ..it, spelling: respelling.applied_to(it.spelling) })
+  }
+
   @names[at] = Name(id, @names[at].type_specimen, citation)
 }
 

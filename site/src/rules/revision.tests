@@ -1,6 +1,6 @@
 import unicode
 import ./example { lanternworts }
-import ./helpers { citation, named, sheet_id, species_of, with_sheets }
+import ./helpers { citation, marked, named, respelled, sheet_id, species_of, with_sheets }
 import ./naming
 
 test "two specimens can't share a label" {
@@ -63,6 +63,54 @@ test "a name can't be entered twice, or without its type" {
   expect revision.add_name(citation("velmora ALBA", "1900"), sheet) fails Refusal.name_taken
   expect revision.correct_name(rubra, citation("Velmora alba", "1810")) fails Refusal.name_taken
   expect revision.add_name(citation("Velmora nana", "1900"), SpecimenId(99)) fails Refusal.missing
+}
+
+// The spelling of each name that's different in any way.
+fn altered(before: Revision, after: Revision) -> List<Text> {
+  after.names.filter(it => not before.names.has(it)).map(it => it.spelling.text())
+}
+
+test "a genus's new word goes to just the species names that begin with its old one" {
+  var before = marked(lanternworts(), "Quillaria obscura", :rejected)
+  for (spelling, label) in [
+    ("Quillaria vaga", "Okoro 402"),
+    ("Quillariana", "Ito 88"),
+    ("Quillariana alba", "Ito 88"),
+    ("Velmora quillaria", "Ito 145"),
+    ("Quilaria nana", "Ito 152"),
+  ] {
+    before.add_name(citation(spelling, "1950"), sheet_id(before, label))
+  }
+
+  after = respelled(before, "Quillaria", "Quilaria")
+  expect altered(before, after) == [
+    "Quilaria", "Quilaria rosea", "Quilaria elegans", "Quilaria obscura", "Quilaria montana",
+    "Quilaria vaga",
+  ]
+  expect json.encode(after)
+    == json.encode(before).replace(`"genus":"Quillaria"`, `"genus":"Quilaria"`)
+}
+
+test "no other correction respells another name" {
+  (was, now) = each(
+    ("Velmora aurea", "Welmora aurea"),
+    ("Velmora aurea", "Welmora"),
+    ("Velmora", "Welmora alba"),
+    ("Velmora", "Velmora alba"),
+  )
+  expect altered(lanternworts(), respelled(lanternworts(), was, now)) == [now]
+}
+
+test "a genus isn't respelled at all if it, or one of its species, would repeat a name" {
+  var it = lanternworts()
+  it.add_name(citation("Quilaria montana", "1950"), sheet_id(it, each("Dray 27", "Ito 145")))
+  (before, quillaria) = (copy it, named(it, "Quillaria").id)
+  (was, now) = (named(it, "Quillaria montana").spelling, named(it, "Quilaria montana").spelling)
+  expect it.correct_name(quillaria, citation("Quilaria", "1836")) fails Refusal.respelling_taken(
+    was, now,
+  )
+  expect it.correct_name(quillaria, citation("Velmora", "1836")) fails Refusal.name_taken
+  expect it == before
 }
 
 test "a type can't be removed while its name is there" {
