@@ -57,7 +57,7 @@ pub view Effects(effects: [Effect]) {
         if effect.subject is some(name) { <i>{name.text()}</i> " " }
         {effect.words}
         if effect.object is some(name) { " " <i>{name.text()}</i> }
-        "."
+        "{effect.ending}."
       </li>
     }
     if effects.is_empty() { <li>"No name changes."</li> }

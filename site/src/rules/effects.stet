@@ -1,6 +1,6 @@
 // Says in words what a decision does to the names.
 import ./moves { Load, Move }
-import ./names { Name, Spelling }
+import ./names { Name, Respelling, Spelling }
 import ./revision { Revision }
 import ./specimens { Group }
 import ./status { Status, status }
@@ -10,16 +10,23 @@ import ./taxa
 const most_typeless_listed = 3
 
 // Each is drawn as one sentence, in which the names are in italics.
-pub data Effect { subject: Spelling? = none, words: Text, object: Spelling? = none }
+pub data Effect {
+  subject: Spelling? = none,
+  words: Text,
+  object: Spelling? = none,
+  ending: Text = "",
+}
 
 // What's different in `after`. A synonym that only changes its accepted name matters least, so
 // those come last.
 pub fn between(before: Revision, after: Revision) -> List<Effect> {
+  respelling = respelling_between(before, after)
   var major = List<Effect>(), minor = List<Effect>()
-  for name in after.names {
-    was = before.spelled(name.spelling).map(earlier => status(before, earlier))
+  for at, name in after.names {
+    known_as = if respelling is none { name.spelling } else { before.names[at].spelling }
+    was = before.spelled(known_as).map(earlier => status(before, earlier))
     now = status(after, name)
-    if was is some(earlier) and is_same_fate(earlier, now) { continue }
+    if was is some(fate) and is_same_fate(after, fate, now, respelling) { continue }
     is_minor = was is some(:synonym(_, _)) and now is :synonym(_, why) and why != :gives_epithet
     if is_minor {
       minor.push(on_name(after, name, now))
@@ -29,12 +36,53 @@ pub fn between(before: Revision, after: Revision) -> List<Effect> {
   }
 
   gone = before.names.filter(name => after.spelled(name.spelling) is none)
-  deleted = gone.map(name => on_deleted(after, name.spelling))
-  deleted + major + newly_named(before, after) + newly_typeless(before, after) + minor
+  on_gone: List<Effect> = if respelling is some(words) {
+    [on_respelled(words, gone.count(name => not name.is_genus()))]
+  } else {
+    gone.map(name => on_deleted(after, name.spelling))
+  }
+
+  on_gone + major + newly_named(before, after) + newly_typeless(before, after) + minor
 }
 
-fn is_same_fate(was: Status, now: Status) -> Bool {
-  if was is :synonym(one, _) and now is :synonym(other, _) { one == other } else { was == now }
+// The respelling of a genus that leads from one revision to the other, by a correction or its Undo.
+// The rest has to match, since the names of a file that's opened can have the same ids by chance.
+fn respelling_between(before: Revision, after: Revision) -> Respelling? {
+  if before.names.size != after.names.size { return none }
+  var changed = List<(Name, Name)>()
+  for at, was in before.names {
+    if was.spelling != after.names[at].spelling { changed.push((was, after.names[at])) }
+  }
+
+  genus = try changed.first_where(((was, _)) => was.is_genus())
+  respelling = try Respelling.between(genus.0.spelling, genus.1.spelling)
+  is_all_that_changed = before.specimens == after.specimens
+    and before.names.map(it => (it.id, it.type_specimen))
+      == after.names.map(it => (it.id, it.type_specimen))
+    and changed.all(((was, now)) => respelling.applied_to(was.spelling) == now.spelling)
+  if is_all_that_changed { respelling } else { none }
+}
+
+fn is_same_fate(after: Revision, was: Status, now: Status, respelling: Respelling?) -> Bool {
+  (:synonym(one, _), :synonym(other, why)) = (was, now) else return was == now
+  if one == other { return true }
+
+  // A new pairing is news even if it's only respelled, since it's another name to publish.
+  respelling.map(it => it.applied_to(one)) == other
+    and (why != :gives_epithet or after.spelled(other) is not none)
+}
+
+fn on_respelled(respelling: Respelling, species_names: Int) -> Effect {
+  Effect {
+    subject: Spelling { genus: respelling.from },
+    words: "is respelled",
+    object: Spelling { genus: respelling.to },
+    ending: if species_names == 0 {
+      ", but no species name is"
+    } else {
+      ", along with {species_names.with_noun("species name", "species names")}"
+    },
+  }
 }
 
 fn on_name(revision: Revision, name: Name, now: Status) -> Effect {

@@ -1,11 +1,15 @@
 import ./example { lanternworts }
-import ./helpers { genus_of, joined, lumped, named, sheets, species_of, split, transferred }
+import ./helpers {
+  citation, genus_of, joined, lumped, marked, named, respelled, sheet_id, sheets, species_of, split,
+  transferred,
+}
 import ./moves { Target }
 import ./specimens { Sheet }
 
-fn told(after: Revision) -> List<Text> {
-  between(lanternworts(), after)
-    .map(it => "{it.subject?.text() else ""} {it.words} {it.object?.text() else ""}".trim())
+fn told(after: Revision, before: Revision = lanternworts()) -> List<Text> {
+  between(before, after).map(it => {
+    "{it.subject?.text() else ""} {it.words} {it.object?.text() else ""}{it.ending}".trim()
+  })
 }
 
 expect told(joined(lanternworts(), "Ito 145", "Dray 3")) == []
@@ -78,6 +82,58 @@ test "a pairing that's deleted while it's still needed is said to be new" {
   after.remove_name(named(before, "Velmora rosea").id)
   expect between(before, after)
     == [Effect { subject: Spelling.parse("Velmora rosea"), words: "is now a new pairing" }]
+}
+
+test "a respelled genus gets one sentence, and so does its Undo" {
+  (was, now, ending) = each(
+    ("Quillaria", "Quilaria", ", along with 4 species names"),
+    ("Brumella", "Bromella", ", along with 1 species name"),
+    ("Orsina", "Orsinia", ", but no species name is"),
+  )
+  var before = lanternworts()
+  before.add_name(citation("Orsina", "1950"), sheet_id(before, "Ito 88"))
+
+  // This had the new word all along, so it's counted neither way.
+  before.add_name(citation("{now} vaga", "1950"), sheet_id(before, "Ito 88"))
+  after = respelled(before, was, now)
+  expect told(after, before: before) == ["{was} is respelled {now}{ending}"]
+  expect told(before, before: after) == ["{now} is respelled {was}{ending}"]
+}
+
+test "what else comes of correcting a genus is still told" {
+  respelling: Text = "Brumella is respelled Bromella, along with 1 species name"
+  protected = marked(respelled(lanternworts(), "Brumella", "Bromella"), "Bromella", :protected)
+  expect told(protected)[..3]
+    == [respelling, "Quillaria becomes a synonym of Bromella", "Bromella is accepted"]
+
+  before = transferred(lanternworts(), "Pardoe 51", "Dray 3")
+  expect told(respelled(before, "Quillaria", "Quilaria"), before: before) == [
+    "Quillaria is respelled Quilaria, along with 4 species names",
+    "Velmora dentata gives the new pairing Quilaria dentata",
+  ]
+}
+
+test "a species that was corrected ahead of its genus is accepted once the genus catches up" {
+  before = respelled(lanternworts(), "Quillaria elegans", "Quilaria elegans")
+  expect told(respelled(before, "Quillaria", "Quilaria"), before: before) == [
+    "Quillaria is respelled Quilaria, along with 3 species names",
+    "Quilaria elegans is accepted",
+  ]
+}
+
+test "a corrected species is told of as one name that goes and another that comes" {
+  expect told(respelled(lanternworts(), "Velmora aurea", "Welmora aurea"))
+    == ["Velmora aurea is now a new pairing", "Welmora aurea gives the new pairing Velmora aurea"]
+}
+
+test "another revision whose names have the same ids isn't taken for a respelling" {
+  other = respelled(lanternworts(), "Brumella", "Orsina")
+  unlike = each(
+    joined(other, "Ito 145", "Dray 3"),
+    respelled(other, "Orsina nivalis", "Orsina alba"),
+    respelled(other, "Quillaria", "Arda"),
+  )
+  expect told(unlike).has("Brumella is no longer listed")
 }
 
 test "a move is described by what it carries and where it goes" {
