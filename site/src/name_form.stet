@@ -4,6 +4,7 @@ import ./desk
 import ./record_dialog { RecordDialog }
 import ./rules/drafts { Mistake, NameDraft }
 import ./rules/names { Name, Standing }
+import ./rules/premises
 import ./rules/revision { Refusal }
 import ./rules/taxa { Taxon }
 import ./suggesting { SuggestingField }
@@ -32,7 +33,7 @@ fn save() {
   if copy @original is some(name) {
     desk.change(
       "Edit {name.spelling.text()}",
-      :names([name]),
+      premises.of_correction(desk.revision, name, citation.spelling),
       it => it.correct_name(name.id, citation),
     )
   } else {
@@ -90,12 +91,26 @@ table explained(standing: Standing) -> Str {
   :rejected  => "Rejected: can never be accepted"
 }
 
+// How many species' names would follow if the form were saved as it is.
+fn respelled_count() -> Int {
+  name = @original else return 0
+  now = @draft.parsed_spelling() else return 0
+  desk.revision.followers(name.spelling, now).size
+}
+
 view Fields() {
+  live respelled = respelled_count()
+
   <label>
     "Name"
     <input aria-label="Name" spellcheck="false" autofocus value={edit @draft.spelling}/>
     <small>"As it was published: one word for a genus, or two for a species."</small>
   </label>
+  if @respelled > 0 {
+    <p class="alert" role="status">
+      "{@respelled.with_noun("species name", "species names")} will be respelled too."
+    </p>
+  }
   <div class="columns" style.--column-width="8rem">
     <label>"Author" <input value={edit @draft.author}/></label>
     <label>"Date" <input placeholder="1843 or 1843-05-21" value={edit @draft.date}/></label>

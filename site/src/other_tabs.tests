@@ -5,7 +5,7 @@ import ./rules/example { lanternworts }
 import ./rules/helpers { citation, joined, lumped, marked, named, sheet_id }
 import ./rules/revision { Revision }
 import ./rules/specimens { Sheet }
-import ./steps { lump, name_over, pick }
+import ./steps { lump, name_over, pick, respelling_notice }
 
 with test_tabs
 
@@ -40,6 +40,40 @@ test "a form that was left open doesn't put its name on another name's type" {
   tab.store(:unsent, "revision", json.encode(theirs))
   tab.click("Save")
   expect tab.texts(css(`[aria-label="Sayle 8"] .tag`)) == ["altera"]
+}
+
+test "a genus isn't respelled until the form has counted another tab's new species" {
+  set_time_limit(120s)
+  is_heard = each(false, true)
+  tab = open_tab("/")
+  edit_name(tab, "Quillaria", "Quillaria")
+  tab.type("Name", "Quilaria")
+  var theirs = lanternworts()
+  theirs.add_name(citation("Quillaria nova", "1950"), sheet_id(theirs, "Ito 88"))
+  tab.store(:unsent, "revision", json.encode(theirs), is_heard: is_heard)
+  if not is_heard {
+    tab.click("Save")
+    expect tab.is_visible(warning) and tab.stored(:unsent, "revision") == json.encode(theirs)
+  }
+
+  expect respelling_notice(tab) == "5 species names will be respelled too."
+  tab.click("Save")
+  expect tab.stored(:unsent, "revision")
+    == json.encode(theirs).replace(`"genus":"Quillaria"`, `"genus":"Quilaria"`)
+}
+
+test "a respelling keeps one tab's edit of a species, and isn't taken back by another's" {
+  set_time_limit(120s)
+  (first, second, third) = (open_tab("/"), open_tab("/"), open_tab("/"))
+  edit_name(first, "Quillaria rosea", "Quillaria rosea")
+  edit_name(second, "Quillaria", "Quillaria")
+  edit_name(third, "Quillaria montana", "Quillaria montana")
+  second.type("Name", "Quilaria")
+  for tab in [first, third] { tab.type("Author", "Drey") }
+  for tab in [first, second, third] { tab.click("Save") }
+  expect third.is_visible(warning)
+  expect name_over(first, "Dray 3") == "Quilaria rosea Drey, 1836"
+  expect name_over(first, "Dray 27") == "Quilaria montana Dray, 1840"
 }
 
 test "folder jobs that were never shown aren't marked as done" {

@@ -33,3 +33,6 @@ pub fn preview_pasted(tab: BrowserTab, rows: [Str]) {
   tab.paste("Cells from a spreadsheet", rows.join("\n"))
   tab.click("Preview")
 }
+
+// What the name's form says about the species that would follow a genus.
+pub fn respelling_notice(tab: BrowserTab) -> Text { tab.texts(css("form [role=status]")).join("") }

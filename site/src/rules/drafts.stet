@@ -49,10 +49,12 @@ pub fn NameDraft.for_taxon(revision: Revision, taxon: Taxon, year: Int) -> NameD
   }
 }
 
+pub fn NameDraft.parsed_spelling(self) -> Spelling? { Spelling.parse(unicode.trim(@spelling)) }
+
 pub fn NameDraft.citation(self) -> Citation {
   claim if succeeds { result.spelling.is_well_formed() }
 
-  spelling = Spelling.parse(unicode.trim(@spelling)) else fail Mistake.bad_spelling
+  spelling = @parsed_spelling() else fail Mistake.bad_spelling
   author = unicode.trim(@author)
   if author.is_empty() { fail Mistake.no_author }
   date = dates.parse(unicode.trim(@date)) else fail Mistake.bad_date

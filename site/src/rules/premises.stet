@@ -2,17 +2,22 @@
 // it since. An id alone is no guide, since after an Undo or in another file it can be reused.
 import ./folders { Job }
 import ./moves { Move }
-import ./names { Name }
+import ./names { Name, Spelling }
 import ./revision { Refusal, Revision }
 import ./specimens { Specimen }
 
 pub type Premise =
   | nothing
   | names(List<Name>)
+  | correction(Name, now: Spelling, followers: List<Spelling>)
   | specimen(Specimen)  // Only what's on its sheet matters, and not where it's placed.
   | move(Move, involved: List<Specimen>)
   | jobs(List<Job>)
   | everything(Revision)
+
+pub fn of_correction(revision: Revision, name: Name, now: Spelling) -> Premise {
+  :correction(name, now, revision.followers(name.spelling, now))
+}
 
 pub fn of_move(revision: Revision, move: Move) -> Premise { :move(move, involved(revision, move)) }
 
@@ -30,6 +35,10 @@ pub fn Premise.check(self, revision: Revision) {
     :names(seen) => for name in seen {
       now = revision.name(name.id) else fail Refusal.missing
       if now != name { fail Refusal.changed }
+    }
+    :correction(name, now, seen) => {
+      Premise.names([name]).check(revision)
+      if revision.followers(name.spelling, now) != seen { fail Refusal.changed }
     }
     :specimen(seen) => {
       now = revision.specimen(seen.id) else fail Refusal.missing
