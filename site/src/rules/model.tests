@@ -102,6 +102,24 @@ pub fn World.new_pairings(self) -> List<Text> {
   })
 }
 
+// The genus called `word` is corrected to `genus`. It's none if a name would then be there twice.
+pub fn World.with_genus_corrected(self, word: Str, genus: PlainName) -> World? {
+  var after = copy self
+  for edit name in after.names {
+    if name.text() == word {
+      name = copy genus
+    } else if name.genus == word {
+      name.genus = copy genus.genus
+    }
+  }
+
+  after.rulings = @rulings.map(((chosen, over)) => {
+    (chosen.replace(word, genus.genus), over.replace(word, genus.genus))
+  })
+
+  if Set.of(after.names.map(it => it.text())).size == after.names.size { after } else { none }
+}
+
 // A row's sheet is new if its number is the next. Its `species` has its usual capitals.
 pub data PlainRow { sheet: Int, folder: Text, species: Text }
 

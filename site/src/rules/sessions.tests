@@ -2,9 +2,9 @@
 import json
 import random
 import ./checklist { Totals }
-import ./effects
+import ./effects { Effect }
 import ./helpers { citation, genus_of, named, sheet_id, species_of }
-import ./model { Rank, World }
+import ./model { PlainName, Rank, World }
 import ./moves { Load, Move, Target }
 import ./revision { Revision }
 import ./specimens { Group }
@@ -22,9 +22,10 @@ fn Session.new(seed: u32) -> Session {
 
 fn Session.step(edit self) {
   (before, were_new) = (copy @revision, @new_spellings())
-  match @dice.below(6) {
+  match @dice.below(7) {
     0 => @edit_a_name()
     1 | 2 => @rule_on_a_tie()
+    3 => @respell_a_genus()
     else => @make_a_move()
   }
 
@@ -136,6 +137,72 @@ fn Session.edit_a_name(edit self) {
   }
 }
 
+// Gives a genus another word, which may be in use, and half the time another date and standing.
+fn Session.respell_a_genus(edit self) {
+  genera = @world.names.filter(it => it.epithet == "")
+  if genera.is_empty() { return @make_a_move() }
+  was = copy genera[@dice.below(genera.size)]
+  word = copy (genus_words + ["Dora"]).filter(it => it != was.genus)[@dice.below(3)]
+  now = if @dice.below(2) == 0 {
+    PlainName { ..was, genus: word }
+  } else {
+    random_name(edit @dice, word, "", was.sheet)
+  }
+
+  (world, before) = (copy @world, copy @revision)
+  (name, cited) = (named(before, was.genus), citation(word, now.date, now.standing))
+  @world = world.with_genus_corrected(was.genus, now) else {
+    expect @revision.correct_name(name.id, cited) fails _
+    expect @revision == before
+    return
+  }
+
+  @revision.correct_name(name.id, cited)
+  count = world.names.count(it => it.genus == was.genus) - 1
+  expect before.followers(name.spelling, cited.spelling).size == count
+  expect_told_of_respelling(
+    world,
+    @world,
+    effects.between(before, @revision),
+    (was.genus, word),
+    count,
+  )
+  expect_told_of_respelling(
+    @world,
+    world,
+    effects.between(@revision, before),
+    (word, was.genus),
+    count,
+  )
+}
+
+// After its one sentence, a name is only mentioned for a new fate or a pairing that's to be
+// published.
+fn expect_told_of_respelling(
+  before: World,
+  after: World,
+  told: [Effect],
+  words: (Text, Text),
+  count: Int,
+) {
+  (was, now) = words
+  expect told[0].subject?.text() == was and told[0].object?.text() == now
+  expect told[0].ending.contains(if count == 0 { " no species" } else { " {count} species" })
+
+  var changed = List<Text>()
+  for at, name in after.names {
+    gives_another_pairing = after.new_pairings()
+      .any(it => { it.starts_with(now) and it.ends_with(" from {name.text()}") })
+
+    if gives_another_pairing
+        or before.fate(before.names[at]).replace(was, now) != after.fate(name) {
+      changed.push(name.text())
+    }
+  }
+
+  expect told[1..].filter_map(it => it.subject?.text()).sorted() == changed.sorted()
+}
+
 fn state_of(taxon: Taxon) -> Text {
   match taxon.outcome {
     :named(_) => taxon.title()
@@ -222,4 +289,17 @@ test "the first sessions meet every state that a group can be in" {
 
   kinds = ["tied", "needs genus", "contested", "none eligible", "no type", " from "]
   expect kinds.filter(kind => not met.any(it => it.contains(kind))) == []
+}
+
+test "a run of respellings agrees with the plain model, whether each is made or refused" (
+  seed: u32,
+) {
+  set_time_limit(120s)
+  var session = Session(seed)
+  for _ in 0..3 {
+    // This can leave species whose genus isn't entered, for a respelling to run into.
+    session.edit_a_name()
+    session.respell_a_genus()
+    session.compare()
+  }
 }
