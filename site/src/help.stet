@@ -13,12 +13,13 @@ pub view Help(on.close) {
       </button>
     </div>
     <p>
-      "You decide which plants belong together, and the rule decides what they're called. Drag a sheet, or click several and drag them together. Drag a species or a genus by its heading."
+      "You decide which plants belong together, and the rule decides what they're called. Drag a sheet, or click several and drag them together. Drag a species or a genus by its heading. The foot of the page says what each change did to the names. If it leaves more than three species or genera with no type, it just gives their number."
     </p>
     <div class="columns" style.--column-width="17rem" style.--gap="28px">
       <Rule/>
       <ThingsToTry/>
     </div>
+    <Correcting/>
     <Tables/>
   </dialog.Dialog>
 }
@@ -73,6 +74,16 @@ view ThingsToTry() {
     <h3>"Keys"</h3>
     <shortcuts.Sheet commands={keys.commands}/>
   </div>
+}
+
+view Correcting() {
+  <h3>"Correcting a genus"</h3>
+  <p>
+    "Correct a genus to another single word in All names, and every species name that begins with the old word is respelled with it, even a synonym or a rejected or unplaced name. The form says how many before you save. They keep their authors, dates, standing and types, and your choices in ties."
+  </p>
+  <p>
+    "If one would repeat a name that's already entered, nothing changes. Otherwise Folders lists any folders to relabel, and one Undo takes it all back. Correcting a species, turning a genus's name into a species' name or importing a table respells no other name."
+  </p>
 }
 
 view Tables() {
