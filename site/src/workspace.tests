@@ -42,6 +42,18 @@ test "a revision of 600 specimens can be worked on" {
   expect tab.count(css("figure path")) == 600
 }
 
+test "a genus with 60 species names is respelled in one sentence" {
+  set_time_limit(240s)
+  tab = open_tab("/")
+  tab.point_at(css("h1"), 5, 5)
+  tab.store(:unsent, "revision", json.encode(monograph()))
+  steps.pick(tab, "Actions for Genusab", ["Edit or protect a name", "Genusab"])
+  tab.type("Name", "Arda")
+  tab.click("Save")
+  expect steps.news(tab)[1..] == ["Genusab is respelled Arda, along with 60 species names."]
+  expect tab.is_visible(role(:tab, "Folders 30"))
+}
+
 test "a table of 2,000 specimens can be imported, and imported again" {
   set_time_limit(240s)
   tab = open_tab("/")
@@ -52,6 +64,10 @@ test "a table of 2,000 specimens can be imported, and imported again" {
   expect tab.texts(css(".stats dd")) == ["2,000", "0", "0", "0"]
   tab.click("Import")
   expect [".genus", ".species", ".specimen"].map(it => tab.count(css(it))) == [12, 507, 2019]
+  expect steps.news(tab)[1..] == [
+    "10 genera have no type, so they're unnamed.",
+    "500 species have no type, so they're unnamed.",
+  ]
   preview_pasted(tab, [cells])
   expect tab.texts(css(".stats dd")) == ["0", "0", "2,000", "0"]
 }
