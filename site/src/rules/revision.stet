@@ -461,19 +461,25 @@ pub fn Revision.add_name(edit self, citation: Citation, type_specimen: SpecimenI
 
 // The species' names that would be respelled if the name `was` were corrected to `now`.
 pub fn Revision.followers(self, was: Spelling, now: Spelling) -> List<Spelling> {
+  claim result.size == @names.count(name => follows(name, was, now))
+  claim every spelling: Spelling {
+    result.has(spelling)
+      == any name in @names { name.spelling == spelling and follows(name, was, now) }
+  }
+
   respelling = Respelling.between(was, now) else return []
   @names
     .filter(it => not it.is_genus() and it.spelling.genus == respelling.from)
     .map(it => it.spelling)
 }
 
-// Whether `name` is of a species that was published in `genus`, which is getting another word.
-spec fn follows(name: Name, genus: Name, now: Spelling) -> Bool {
-  genus.spelling.epithet is none
+// Whether `name` is of a species that was published in the genus `was`, which gets another word.
+spec fn follows(name: Name, was: Spelling, now: Spelling) -> Bool {
+  was.epithet is none
     and now.epithet is none
-    and now.genus != genus.spelling.genus
+    and now.genus != was.genus
     and name.spelling.epithet is not none
-    and name.spelling.genus == genus.spelling.genus
+    and name.spelling.genus == was.genus
 }
 
 pub fn Revision.correct_name(edit self, id: NameId, citation: Citation) {
@@ -490,7 +496,7 @@ pub fn Revision.correct_name(edit self, id: NameId, citation: Citation) {
   spec is_taken = any name in old @names { name.id != id and name.spelling == citation.spelling }
   spec would_clash = any genus in old @names {
     genus.id == id and any name in old @names {
-      follows(name, genus, citation.spelling)
+      follows(name, genus.spelling, citation.spelling)
         and any other in old @names { other.spelling == Spelling { ..name.spelling, genus: word } }
     }
   }
@@ -503,12 +509,27 @@ pub fn Revision.correct_name(edit self, id: NameId, citation: Citation) {
       every at, before in old @names {
         if before.id == id {
           @names[at].is_cited_as(citation)
-        } else if follows(before, target, citation.spelling) {
+        } else if follows(before, target.spelling, citation.spelling) {
           @names[at] == Name { ..before, spelling: Spelling { ..before.spelling, genus: word } }
         } else {
           @names[at] == before
         }
       }
+    }
+  }
+
+  // No species is left behind under a genus's old word, and no other genus's names are touched.
+  claim every target in old @names {
+    if target.id == id and target.is_genus() and citation.spelling.epithet is none {
+      fails
+        or word == target.spelling.genus
+        or every name in @names { name.spelling.genus != target.spelling.genus }
+    }
+  }
+
+  claim every target in old @names {
+    every at, before in old @names {
+      if target.id == id and before.spelling.genus != target.spelling.genus { @names[at] == before }
     }
   }
 
@@ -520,9 +541,15 @@ pub fn Revision.correct_name(edit self, id: NameId, citation: Citation) {
 
   at = @names.find_where(name => name.id == id) else fail Refusal.missing
   if Respelling.between(@names[at].spelling, citation.spelling) is some(respelling) {
-    for was in @followers(@names[at].spelling, citation.spelling) {
-      now = respelling.applied_to(was)
-      if @spelled(now) is not none { fail Refusal.respelling_taken(was, now) }
+    followers = @followers(@names[at].spelling, citation.spelling)
+    if followers.first_where(it => @spelled(respelling.applied_to(it)) is not none) is some(was) {
+      fail Refusal.respelling_taken(was, respelling.applied_to(was))
+    }
+
+    prove every name in @names {
+      if follows(name, @names[at].spelling, citation.spelling) {
+        followers.has(name.spelling) and @spelled(respelling.applied_to(name.spelling)) is none
+      }
     }
 
     @names = @names.map(it => Name { ..it, spelling: respelling.applied_to(it.spelling) })
