@@ -17,7 +17,7 @@ It's written in Stet, whose pages are experimental, and has only been tried in C
 - Every move is also in a menu, and the last 200 changes can be undone, until you leave the page or make a change in another tab.
 - **Checklist, Pairings and Folders** follow each move. **File** downloads all three as a report, saves or opens a revision, or starts an empty one.
 - **File** also imports a table of specimens or names from a spreadsheet, and downloads both as tables.
-- **Add** enters specimens and names. **All names** is where you correct, protect or reject one.
+- **Add** enters specimens and names. **All names** is where you correct, protect or reject one. Correcting a genus respells its species too.
 
 ## The rules
 
@@ -39,7 +39,7 @@ This is far simpler than the real Code of nomenclature. These were our choices, 
 - A published pairing competes by its own date, so enter the name that it was based on too.
 - Epithets keep their endings in any genus, and there are no other ranks.
 - No two names share a spelling, and no two specimens a label. Labels count as the same if they differ only in capitals, extra spaces, invisible characters or how an accent was typed. A type's label can be corrected, but a type can't be deleted before its names. A group goes when its last sheet leaves.
-- If another tab has changed the name, the sheets or the folder jobs that a decision is about, the decision is refused and the page says so. A form keeps what you typed, but has to be opened again.
+- If another tab has changed the name, the sheets or the folder jobs that a decision is about, the decision is refused and the page says so. A form keeps what you typed, but has to be opened again if its own name or sheet has changed.
 - A sheet stays in its present folder until its species has a name. A folder's label keeps the capitals that you type, unless it's made of a genus and an epithet that have been entered.
 - A file that breaks one of the rules under "Checked as it runs" is refused whole, and not repaired. If the browser's own save does, the page says so and shows the example, or the last revision that it could read. From then on, **File** can download the latest such save, to be mended by hand and opened.
 
@@ -57,7 +57,7 @@ These were our choices, and are open to question too.
 
 - If a respelled species name would be one that's already entered, the whole correction is refused, and the form names the first such pair. The two are never merged, even if they have the same type.
 - Undo and Redo report a respelling in the same one sentence.
-- A new pairing in that genus isn't an entered name, so it isn't counted. It takes the new word too, and has a sentence of its own, as every pairing does that wasn't needed before.
+- A new pairing in that genus isn't an entered name, so it isn't counted. It takes the new word too, and gets a sentence of its own, since it's now another name to publish.
 - The form's number follows another tab's changes. If one that this tab hasn't heard of alters which names would be respelled, Save is refused once, and the form shows the new number.
 
 ## Tables
@@ -89,7 +89,8 @@ These hold for every revision. They say nothing of a call that panics.
 **Edits** (revision.stet, names.stet)
 
 - No edit ties a name to another specimen, and any method that's added to `Revision` has to prove that too. Every name's type is in the revision. Opening a file, starting over, Undo and Redo replace the whole revision, and aren't edits.
-- Entering, correcting or deleting a name or a specimen changes that one alone, and a deleted name takes its rulings with it. The rules refuse an entry or a correction exactly when its spelling or label is taken, or what it needs has gone. A specimen can be deleted exactly when it isn't a type. A refusal changes nothing.
+- Entering, correcting or deleting a name or a specimen changes that one alone, except that a genus's species names follow it to a new word, and a deleted name takes its rulings with it. The rules refuse an entry or a correction exactly when its spelling or label is taken, or that of a species name that would follow, or what it needs has gone. A specimen can be deleted exactly when it isn't a type. A refusal changes nothing.
+- Correcting a genus to another single word gives that word to every species name that had the old one, and changes nothing else about them, or else it changes nothing at all. No name is left with the old word. It changes no sheet, no ruling and no name that begins with another word. The list that the form counts has just those species names, though what the form and the foot of the page say is only tested.
 - Refiling changes only folders. Settling or reopening a tie changes only the rulings between its names, and a new name starts with none.
 - Each specimen has a label of its own, and no edit makes one read like another. No two names read the same, even apart from capitals, and no two rulings contradict each other.
 
@@ -132,14 +133,15 @@ A preview holds what's said of each row, and the whole revision that the import 
 
 - A file or a save is only read if every name has its type and is spelled as the form would spell it, no label is empty or has a space at either end, no label, spelling or id is repeated, no species is in two genera, and no rulings go both ways.
 - An edit panics if it's given a label or a spelling that's malformed in those ways. The functions that read the forms are proved never to return one. An edit also panics if the ids have run out, which takes a file whose `next_id` was set by hand to the largest integer.
-- A decision is only carried out if what it was about is still as this tab showed it (premises.stet). For an import, that's the whole revision.
+- A decision is only carried out if what it was about is still as this tab showed it (premises.stet). For an import, that's the whole revision. For a genus's new word, it includes which species names would follow.
 - An import is made of the same kinds of edit as the forms and moves make. If one of them refused a row that wasn't listed as bad, the preview would panic, and nothing would change.
 
 ## What's only tested
 
 - Reading and printing dates, and which typed spellings are accepted.
 - The few lines that say whether a sheet is in a group, which sheets a move carries, whether a name is a genus's, whether two labels read alike, and whether a label or a spelling is well formed. The claims use them as definitions.
-- That every group is listed once, that each synonym is under its accepted name, why a name is unplaced, the totals, the list of new pairings, and which names a forecast mentions. These are compared with a separate, plain model after each step of random sessions, which have years, months and days, every kind of move, choices and corrections.
+- That every group is listed once, that each synonym is under its accepted name, why a name is unplaced, the totals, the list of new pairings, and which names a forecast mentions. These are compared with a separate, plain model after each step of random sessions, which have years, months and days, every kind of move, choices and corrections. So are the sentence and the number for a respelled genus and for its Undo, and which other names are mentioned then.
+- That more than three groups with no type are counted and not listed, and which pair a refused respelling names, by examples.
 - The rest of the checklist's order and wording, by examples.
 - The folder jobs, and the sheets that wait. A simulated curator does the jobs in order on random revisions, and has to end with each sheet under its name.
 - Reading a table, which rows are bad and why, and what the downloads say, by examples. The downloads haven't been opened in a real spreadsheet.
@@ -147,7 +149,7 @@ A preview holds what's said of each row, and the whole revision that the import 
 - That a saved revision reads back the same, including one from the page's first version.
 - All that the page draws and does, including which values it hands to the rules: dragging by mouse and finger, the forecast, menus, keys, forms, the buttons of a tie, undo, files, an import's preview, saving, two tabs at once, and the drawing of threads.
 
-One test has 600 specimens and 305 names. At that size, a move took a third of a second in the built page, and lumping two genera under one. With 2,000 specimens and 800 names, they took two seconds and four.
+One test has 600 specimens and 305 names. At that size, a move took a third of a second in the built page, and lumping two genera under one. With 2,000 specimens and 800 names, they took two seconds and four. Respelling a genus of 1,000 species names among 2,000 specimens took about eight seconds in a test in Chromium, which is what correcting just its author took.
 
 Another imports 2,000 specimens in 500 species. In the built page, the preview took under a second and the import under three. The names are what's slow: where each of 2,000 sheets was a named species, correcting them all took 6 seconds to preview and up to 20 to import.
 
