@@ -84,15 +84,17 @@ These were our choices, and are open to question too.
 
 ## What's proved
 
-These hold for every revision. They say nothing of a call that panics.
+These hold for every revision, but say nothing of a call that panics. They're about the rules: what the page hands to them, and what it shows of their answers, is only tested. An *edit* is any change but opening a file, starting over, Undo and Redo, which replace the whole revision. A *choice* is the botanist's, between two tied names.
 
 **Edits** (revision.stet, names.stet)
 
-- No edit ties a name to another specimen, and any method that's added to `Revision` has to prove that too. Every name's type is in the revision. Opening a file, starting over, Undo and Redo replace the whole revision, and aren't edits.
-- Entering, correcting or deleting a name or a specimen changes that one alone, except that a genus's species names follow it to a new word, and a deleted name takes its rulings with it. The rules refuse an entry or a correction exactly when its spelling or label is taken, or that of a species name that would follow, or what it needs has gone. A specimen can be deleted exactly when it isn't a type. A refusal changes nothing.
-- Correcting a genus to another single word gives that word to every species name that had the old one, and changes nothing else about them, or else it changes nothing at all. No name is left with the old word. It changes no sheet, no ruling and no name that begins with another word. The list that the form counts has just those species names, though what the form and the foot of the page say is only tested.
-- Refiling changes only folders. Settling or reopening a tie changes only the rulings between its names, and a new name starts with none.
-- Each specimen has a label of its own, and no edit makes one read like another. No two names read the same, even apart from capitals, and no two rulings contradict each other.
+- No edit ties a name to another specimen, and any method that's added to `Revision` has to prove that too. Every name's type is in the revision.
+- Entering, correcting or deleting a name or a specimen changes that one alone. The exceptions are that a genus's species names follow it to a new word, and that a deleted name takes its choices with it.
+- Once a form has read what was typed, an entry or a correction is refused exactly when it would repeat a name or a label, or when what it needs has been deleted. A specimen can be deleted exactly when it isn't a type. A refusal changes nothing.
+- Correcting a genus to another single word respells all of its species names, or changes nothing. Only their first word changes, and no name is left with the old one. The sheets, the choices and all other names stay as they were. The list that the form counts has just those species names.
+- Refiling changes only folders. Settling or reopening a tie changes only the choices between its names, and a new name starts with none. No two names are each chosen over the other.
+- No two names read the same, even apart from capitals.
+- No two specimens have the same label, and no edit makes one label read like another. A file or an old save may still have two that read alike, such as "Émile 1" and "émile 1".
 
 **Moves** (revision.stet)
 
@@ -107,31 +109,32 @@ These hold for every revision. They say nothing of a call that panics.
 - A group is said to have no type exactly when it holds none of its own rank. Its name comes from a type that it holds, and a species' first word is the name of its genus. Not even a new pairing can spell a rejected name, or one whose type is elsewhere.
 - No two groups have the same name.
 - A name is eligible exactly as rule 2 says, and a group has a winner or a tie exactly when it has an eligible name.
-- No eligible name loses to an ordinary one if it's protected, or to a younger one of the same standing.
+- Among the eligible names, a protected one never loses to an ordinary one, and none loses to a younger one of the same standing.
 - A winner gives its group a name, unless that's a species whose genus has no name, or whose epithet has also won another species of that genus. A pairing is called new exactly when no entered name is spelled that way.
 - The checklist has exactly one line for each entered name, with the status that rule 6 gives it. The reason that's picked for each synonym is true, though its wording is only tested.
 
 **Ties** (naming.stet, ties.stet)
 
 - A tie offers just the eligible names that no other beats. One of those wins exactly when it's alone, or the botanist has chosen it over each of the rest.
-- A name of the winner's standing whose date overlaps the winner's only loses by a ruling, against it or against an eligible name that's earlier still.
+- If an eligible name has the winner's standing and their dates overlap, it only loses by a choice. The winner was chosen over it, or over an eligible name that's older than it.
 - Choosing any name that's offered makes it the winner, and reopening the tie offers them all again.
 
 **Imports** (imports.stet, entries.stet, placing.stet)
 
-A preview holds what's said of each row, and the whole revision that the import would leave. These are about those two. Reading the rows, judging them and placing the new sheets are only tested.
+A preview has a list of the rows, and the whole revision that the import would leave. It's proved that those two agree, but not that the list matches your table. Reading the rows, judging them and placing the new sheets are only tested, and pasted ditto marks can lose rows (REVIEWS.md).
 
 - There's a revision to import exactly when no row is listed as bad.
 - It has every addition and correction that's listed, and no other. No correction changes a label or a spelling.
-- It has every sheet that was entered, in the same place, every name, with the same type, and every choice between two entered names.
+- It has every sheet that was entered, in the same place, every name, with the same type, and every choice between two entered names. That it adds no choice is only tested.
 
 **Saving** (app.stet)
 
-- Every handler reads the browser's save again before it writes it, and there's only one way to write. The proof relies on Stet's experimental model of pages. That another tab's work then survives is only tested, and a browser can still lose one of two saves that come within a few milliseconds.
+- The page writes its save in one place, and always after the step that rereads it. The proof relies on Stet's experimental model of pages.
+- That the step picks up another tab's work, and that the work survives, is only tested. If two tabs make a change at nearly the same time, one can be lost without warning. With 2,000 specimens and 1,300 names, that has happened to changes two seconds apart (REVIEWS.md).
 
 ## Checked as it runs
 
-- A file or a save is only read if every name has its type and is spelled as the form would spell it, no label is empty or has a space at either end, no label, spelling or id is repeated, no species is in two genera, and no rulings go both ways.
+- A file or a save is only read if every name has its type and is spelled as the form would spell it, no label is empty or has a space at either end, no label, spelling or id is repeated, no species is in two genera, and no two names are each chosen over the other. Here labels only count as repeated if they're the same apart from the capitals A to Z.
 - An edit panics if it's given a label or a spelling that's malformed in those ways. The functions that read the forms are proved never to return one. An edit also panics if the ids have run out, which takes a file whose `next_id` was set by hand to the largest integer.
 - A decision is only carried out if what it was about is still as this tab showed it (premises.stet). For an import, that's the whole revision. For a genus's new word, it includes which species names would follow.
 - An import is made of the same kinds of edit as the forms and moves make. If one of them refused a row that wasn't listed as bad, the preview would panic, and nothing would change.
