@@ -43,3 +43,63 @@ Each of these follows README.md, but could hurt.
 - A double click in a tie, the Undo key inside a form, 200 steps of Undo, and full storage, which is reported.
 - Files that are cut short, empty or not UTF-8, replacing a revision and getting it back, and the years 0000 and 9999. A `next_id` set by hand to the largest integer panics, as README.md says.
 - 2,000 sheets with up to 1,300 names, and with 600 names in four species. No step took over 9 seconds. Respelling 1,300 species names took 7.
+
+## 8 January 2027, second review, of 50ee84d
+
+Three more bugs, all seen in the built page in Chromium. The code is the same as in the review above, so its two bugs are still open. The numbers go on from there.
+
+### Bugs
+
+**3. Editing a sheet's locality can move it to a folder that doesn't exist, and the folder jobs then leave it under the wrong name.**
+
+In an empty revision, import these two tables, in this order, as "How it works" says to.
+
+    label⇥folder⇥species
+    Roe 1⇥ARDA ALBA⇥Arda alba
+    Roe 2⇥ARDA ALBA⇥Arda nana
+    Roe 3⇥ARDA ALBA⇥Arda nana
+
+    name⇥author⇥date⇥type
+    Arda⇥Roe⇥1800⇥Roe 1
+    Arda alba⇥Roe⇥1800⇥Roe 1
+    Arda nana⇥Roe⇥1810⇥Roe 2
+
+Folders rightly says to move Roe 1 to a new folder "Arda alba", and the others to "Arda nana". Now click Roe 1, choose "Edit…", type a locality, leave Folder alone, and save.
+
+- Right: the jobs still end with Roe 1 under Arda alba. All three sheets lie in one folder, and were entered with the same label for it. Whichever capitals the page gives that label, it's one folder. The same correction by a table leaves the jobs as they were.
+- Seen: the foot says "Edit Roe 1. No name changes.", and the only job is now **Relabel "ARDA ALBA" as "Arda nana"**. A curator who does that leaves the type of Arda alba filed under Arda nana, and the page has it down as correctly filed.
+- A new sheet goes wrong in the same way. Instead of the edit, import Roe 4 of Arda alba with the folder ARDA ALBA. No job mentions it, and the last says to take out "ARDA ALBA", "which is now empty", with Roe 4 still in it. That also happens with "Arda Alba", when it's picked from the form's own list of folders.
+
+**4. A choice in a tie is overturned without asking when a third name joins.**
+
+In the example, import this, which leaves Velmora serrata at 1843.
+
+    name⇥date
+    Velmora dentata⇥1843-05
+    Velmora montana⇥1843-03
+
+Lump Velmora montana with serrata, and choose serrata. Move Merrow 90 out again, as a new species of Velmora. Lump serrata with dentata, and choose **dentata**. Then lump Velmora montana with that species.
+
+- Right: the botanist is asked again, or dentata stays. README.md says that a choice holds whenever the two names meet again, and that a third tied name asks afresh "unless one of the three has already been chosen over both the others". None has been, and the latest choice was dentata over serrata.
+- Seen: nothing is asked. **Velmora serrata is accepted**, and dentata is its synonym, as "later than a name that lost the tie". The foot reports the new name, but not that it goes against a choice. The claims under "Ties" permit this, so README.md's two accounts disagree here.
+
+**5. The foot says "No name changes" when a new pairing gets another author, basis and type.**
+
+In the example, move Sayle 130 to a new genus, which is Brumella. Move Merrow 90 and Dray 27 together, as a new species of Brumella. The foot says "Quillaria montana gives the new pairing Brumella montana". Then, in All names, correct the date of Velmora montana to 1831.
+
+- Right: the foot says that Velmora montana now gives the pairing. README.md says that it tells what each change did to the names, and this is another name to publish.
+- Seen: "No name changes." Yet Pairings has gone from Brumella montana (Dray), based on Quillaria montana with the type Dray 27, to Brumella montana (Merrow), based on Velmora montana with the type Merrow 90. Pairings itself is right. This takes two names with one epithet in one species, so it's rare.
+
+### For the owner to decide
+
+- A genus that's typed with its author, as "Velmora Ashby", is entered as the species Velmora ashby. The date 2843 is taken without a word too.
+- If two tables of specimens are pasted one under the other, the second row of headings becomes a sheet called "label", in a folder called "folder".
+- A `species` cell with a no-break space between its words, as copied from a web page, looks right but leaves its sheet in Unsorted. The preview only counts it.
+
+### Also tried, and found right
+
+- Dragging by finger at a phone's size, with a cancelled touch and with a second finger. Undo, Escape, a right click and a resize in the middle of a mouse drag, and a drop on the foot of the page.
+- Double clicks on Preview and on a name in All names, and on "Reopen the tie" and each choice at six widths. Searching and paging All names while editing and deleting, and the list of type specimens by keyboard.
+- Killing the browser a second after a change, which was kept. Further changes while storage is full, and after it's freed. Undo after a second tab was only opened, and coming back to the page after another tab's change.
+- Pasted cells with paired quotes, line breaks, markup, formulas, emoji and right-to-left text. Choosing one file twice. Importing both downloads into an empty revision after a lump of genera, which gave the same report.
+- The move menus, scrolling during a drag, Folders, All names and the report, with up to 2,000 sheets in 1,000 named species. No step took over 6 seconds.
