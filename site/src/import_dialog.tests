@@ -229,3 +229,54 @@ test "two tabs that import at once both keep their rows" {
   for tab in [first, second, second] { tab.click("Import") }
   expect first.texts(css(".unsorted .collector")) == ["Fenn 1", "Okoro 402", "Roe 1", "Roe 2"]
 }
+
+fn locality_of(tab: BrowserTab, label: Str) -> Text {
+  tab.click(role(:button, label))
+  tab.click("Edit…")
+  locality = tab.value("Locality")
+  tab.click("Cancel")
+  tab.click("Deselect")
+  locality
+}
+
+test "ditto marks and other lone quotes in pasted cells lose no row, and are kept as typed" {
+  set_time_limit(240s)
+  (heading, cells): (Text, List<Text>) = each(
+    ("locality", ["Fell End", `"`, `"`]),
+    ("locality", ["Fell End", `"`, "Tor"]),
+    ("notes", ["Fell End", `"`, `"`]),
+    ("locality", [`"Fell End`, "Tor", `51°30'26"`]),
+  )
+  tab = open_tab("/")
+  preview_pasted(tab, [
+    "label\t{heading}\tspecies",
+    "Roe 1\t{cells[0]}\tVelmora aurea",
+    "Roe 2\t{cells[1]}\tVelmora aurea",
+    "Roe 3\t{cells[2]}\tQuillaria rosea",
+  ])
+  expect counts(tab) == ["3", "0", "0", "0"] and tab.count(css(".several-lines")) == 0
+  tab.click("Import")
+  labels = ["Roe 1", "Roe 2", "Roe 3"]
+  expect labels.map(it => name_over(tab, it))
+    == ["Velmora aurea Ashby, 1798", "Velmora aurea Ashby, 1798", "Quillaria rosea Dray, 1836"]
+  for at, label in labels {
+    expect locality_of(tab, label) == if heading == "notes" { "" } else { cells[at] }
+  }
+}
+
+test "the preview names a row that has a cell of several lines, which can still be imported" {
+  set_time_limit(120s)
+  (separator, first_line) = each(("\t", "Fell End"), (",", "Fell End,"))
+  tab = open_tab("/")
+  preview_pasted(tab, [
+    "label{separator}locality{separator}species",
+    "Roe 1{separator}\"{first_line}",
+    "north side\"{separator}Velmora aurea",
+    "Roe 2{separator}51°30'26\"N{separator}Velmora aurea",
+  ])
+  expect counts(tab) == ["2", "0", "0", "0"]
+  expect tab.texts(css(".several-lines strong")) == ["Row 2 has a cell of several lines."]
+  tab.click("Import")
+  expect locality_of(tab, "Roe 1") == "{first_line} north side"
+  expect locality_of(tab, "Roe 2") == `51°30'26"N`
+}
