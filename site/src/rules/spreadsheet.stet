@@ -8,8 +8,9 @@ pub type Subject = specimens | names
 // `number` is the one that a spreadsheet shows beside the row.
 pub data Row { number: Int, cells: Map<Heading, Text> }
 
-// `ignored` says which columns aren't read.
-pub data Table { subject: Subject, rows: List<Row>, ignored: List<Text> }
+// `ignored` says which columns aren't read. `multiline_rows` have a cell, in any column, that runs
+// over several lines, which may be rows that a stray quote has joined.
+pub data Table { subject: Subject, rows: List<Row>, ignored: List<Text>, multiline_rows: List<Int> }
 
 pub type Unreadable =
   | no_subject
@@ -75,7 +76,7 @@ pub fn read(text: Str) -> Table {
     Row { number, cells: Map.of(columns.keys(), it => (it, unmarked(line.cell(columns[it])))) }
   })
 
-  Table { subject, rows, ignored }
+  Table { subject, rows, ignored, multiline_rows: [] }
 }
 
 data Line { number: Int, cells: List<Text> }

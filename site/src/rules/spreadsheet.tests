@@ -1,3 +1,5 @@
+import random
+
 // Each row's number, and its label and locality.
 fn sheets_in(text: Str) -> List<(Int, Text, Text)> {
   read(text).rows.map(row => (row.number, row.cell(:label), row.cell(:locality)))
@@ -83,4 +85,61 @@ test "whatever is written reads back the same" (
   row: List<Text> = [text_of(label) + "1", text_of(locality), other]
   found = read(write(["label", "locality", "folder"], [row])).rows
   expect found.map(it => it.cells.values()) == [row]
+}
+
+// Up to four characters that nobody has put in quotes for a program to read.
+fn scrawl(edit dice: random.Rng) -> Text {
+  var cell = ""
+  for _ in 0..dice.below(5) { cell += [`"`, `"`, " ", ",", "é"][dice.below(5)] }
+  cell
+}
+
+fn scrawled_rows(seed: u32) -> List<List<Text>> {
+  var dice = random.new(seed), rows = List<List<Text>>()
+  for at in 0..=dice.below(5) {
+    rows.push(["Roe {at}", scrawl(edit dice), scrawl(edit dice)])
+  }
+
+  rows
+}
+
+test "between tabs, each cell stays in its own row and column, whatever quotes there are" (
+  seed: u32,
+) {
+  rows = scrawled_rows(seed)
+  lines = ["label\tlocality\tfolder"] + rows.map(it => it.join("\t"))
+  found = read(lines.join(each("\n", "\r\n", "\r"))) catch unreadable {
+    // Something follows a cell that's in quotes and has a doubled quote, so it's ambiguous.
+    expect unreadable is :malformed(line, :text_after_quote) and lines[line - 1].contains(`""`)
+    return
+  }
+
+  expect found.rows.size == rows.size and found.multiline_rows == []
+  for at, row in rows {
+    for column, cell in found.rows[at].cells.values() {
+      is_in_quotes = row[column].trim() == "\"{cell.replace(`"`, `""`)}\""
+      expect cell == row[column] or is_in_quotes
+    }
+  }
+}
+
+test "with any separator, each line is a row, or is part of one that's named for it" (seed: u32) {
+  separator = each("\t", ",", ";")
+  rows = scrawled_rows(seed)
+  top = ["label", each("locality", "notes"), "a", "b", "c", "d", "e", "f", "g", "h", "i"].join(
+    separator
+  )
+  found = read(top + rows.map(it => "\n" + it.join(separator)).join("")) catch _ { return }
+
+  // The rows that the line after them has run into.
+  var joined = Set<Int>(), number = 1
+  for row in rows {
+    if found.rows.first_where(it => it.cell(:label) == row[0]) is some(own) {
+      number = own.number
+    } else {
+      joined.add(number)
+    }
+  }
+
+  expect found.multiline_rows == joined.keys()
 }
