@@ -65,6 +65,8 @@ These were our choices, and are open to question too.
 A table is pasted cells or a UTF-8 file, separated by commas, semicolons or tabs. Its first row has headings, in any order and any capitals. Other columns and blank rows are ignored.
 
 - A table with `label` is of specimens, and may have `locality`, `folder` and `species`. Otherwise one with `name` is of names, and may have `author`, `date`, `type` and `standing`. Any other is refused.
+- Where tabs separate the cells, a quote that would carry a cell past a tab, or is never closed, is an ordinary character. So a ditto mark is kept as typed. It isn't filled in from above.
+- With any separator, the preview names the rows in which a cell runs over several lines, even in an ignored column.
 - Cells are read as in the forms. A new name needs an author, a date and a type. A row for something already entered corrects its locality and folder, or its author, date and standing, and a blank cell leaves that detail alone.
 - A new sheet goes by its `species` cell, judged against the revision before the import. An entered name sends it to wherever that name's type is, and a new pairing to the species that bears it. Sheets with any other genus and epithet make one new species, in the genus that holds the type of the first word, or else in a new genus for that word. The rest are unsorted. The cell enters no name, and gives none.
 - A row is bad if a form would refuse it, if it gives an entered name another type, or if another row is for the same label or name. Nothing can be imported while there is one.
@@ -81,6 +83,10 @@ These were our choices, and are open to question too.
 - A line break in a cell becomes a space, since the forms' fields have one line. A quote inside a cell, as in 51°30'26"N, is kept.
 - A cell that says exactly what's entered is no correction, even where the form would now respell that folder.
 - A download puts ' before a cell that would run as a formula, and before text such as 007 that would become a number. An import takes off only such marks, so "'t Hart 12" keeps its own. Dates are written plainly, and if a spreadsheet rewrites one as 21/05/1950, its row is bad.
+
+## Limits
+
+- **Quotes in a table.** Two stray quotes with no tab between them can't be told from a cell of several lines, so the rows that they span become one. That happens to ditto marks between commas or semicolons, in a table of one column, and where one ends a row and another begins the next. Unless the table is refused, the preview names that row, but still lets you import it. Between tabs, no cell can have a tab in it. Without tabs, a quote that's never closed is refused.
 
 ## What's proved
 
@@ -121,7 +127,7 @@ These hold for every revision, but say nothing of a call that panics. They're ab
 
 **Imports** (imports.stet, entries.stet, placing.stet)
 
-A preview has a list of the rows, and the whole revision that the import would leave. It's proved that those two agree, but not that the list matches your table. Reading the rows, judging them and placing the new sheets are only tested, and pasted ditto marks can lose rows (REVIEWS.md).
+A preview has a list of the rows, and the whole revision that the import would leave. It's proved that those two agree, but not that the list matches your table. Reading the rows, judging them and placing the new sheets are only tested.
 
 - There's a revision to import exactly when no row is listed as bad.
 - It has every addition and correction that's listed, and no other. No correction changes a label or a spelling.
@@ -147,7 +153,8 @@ A preview has a list of the rows, and the whole revision that the import would l
 - That more than three groups with no type are counted and not listed, and which pair a refused respelling names, by examples.
 - The rest of the checklist's order and wording, by examples.
 - The folder jobs, and the sheets that wait. A simulated curator does the jobs in order on random revisions, and has to end with each sheet under its name.
-- Reading a table, which rows are bad and why, and what the downloads say, by examples. The downloads haven't been opened in a real spreadsheet.
+- That each line of a table is a row, or part of one that the preview names, and that a cell between tabs stays in its column, on random tables with stray quotes.
+- The rest of reading a table, which rows are bad and why, and what the downloads say, by examples. The downloads haven't been opened in a real spreadsheet.
 - Where new sheets go, what a row corrects and the preview's counts, which are compared with the plain model on random tables. After each, importing the same table or either download has to change nothing. So does a download whose cells have random text.
 - That a saved revision reads back the same, including one from the page's first version.
 - All that the page draws and does, including which values it hands to the rules: dragging by mouse and finger, the forecast, menus, keys, forms, the buttons of a tie, undo, files, an import's preview, saving, two tabs at once, and the drawing of threads.

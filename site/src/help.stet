@@ -120,6 +120,9 @@ view Tables() {
       "A new sheet goes to wherever the type of its species' name is, or to the species that bears that new pairing. Otherwise the sheets with the same genus and epithet make a new species, in the genus that holds the type of the first word, or else in a new one. With anything else, such as “Velmora sp.”, a sheet is unsorted. The cell only groups sheets, and names nothing."
     </li>
     <li>
+      "Between tabs, as in pasted cells, a ditto mark (\") is kept as typed, and isn't filled in from above. The preview names each row that has a cell of several lines, since a stray quote may have run other rows into it."
+    </li>
+    <li>
       "You see a preview first. Nothing is imported while a row is bad, and one Undo takes it all back."
     </li>
     <li>

@@ -280,3 +280,10 @@ test "the preview names a row that has a cell of several lines, which can still 
   expect locality_of(tab, "Roe 1") == "{first_line} north side"
   expect locality_of(tab, "Roe 2") == `51°30'26"N`
 }
+
+test "between commas, ditto marks join rows, and the preview names each row that they're in" {
+  set_time_limit(120s)
+  tab = open_tab("/")
+  preview_pasted(tab, ["label,notes", `Roe 1,"`, `Roe 2,"`, "Roe 3", `Roe 4,"`, `Roe 5,"`])
+  expect tab.texts(css(".several-lines strong")) == ["Rows 2, 4 each have a cell of several lines."]
+}

@@ -23,6 +23,7 @@ pub view ImportPreview(preview: Preview) {
       </p>
       <Notes label="Bad rows" title={title} words="Reason" entries={@bad}/>
     }
+    if not preview.multiline_rows.is_empty() { <SeveralLines rows={preview.multiline_rows}/> }
     <h3>
       if @bad.is_empty() { "Rows of {preview.subject.name}" } else { "The other rows" }
     </h3>
@@ -45,6 +46,20 @@ pub view ImportPreview(preview: Preview) {
       <div class="foreseen" tabindex="0"><Effects effects={foreseen}/></div>
     }
   </div>
+}
+
+view SeveralLines(rows: [Int]) {
+  numbers = rows.map(row => "{row}").join(", ")
+
+  <p class="alert warning several-lines" tabindex="0">
+    <span>
+      <strong>
+        if rows.size == 1 { "Row {numbers} has" } else { "Rows {numbers} each have" }
+        " a cell of several lines."
+      </strong>
+      " If it begins with a stray quote, such as a ditto mark, other rows have run into it and won't be imported."
+    </span>
+  </p>
 }
 
 view Count(label: Str, count: Int) {

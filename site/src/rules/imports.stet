@@ -8,6 +8,7 @@ import ./spreadsheet { Subject, Table }
 pub type Preview {
   pub readonly subject: Subject,
   pub readonly ignored: List<Text>,
+  pub readonly multiline_rows: List<Int>,
   pub readonly entries: List<Entry>,
   pub readonly left_unsorted: Int,
   pub readonly before: Revision,
@@ -88,6 +89,7 @@ pub fn preview(before: Revision, source: Table) -> Preview {
   Preview {
     subject: source.subject,
     ignored: source.ignored,
+    multiline_rows: source.multiline_rows,
     entries: judged,
     left_unsorted: after.specimens[before.specimens.size..].count(it => it.place is none),
     before,

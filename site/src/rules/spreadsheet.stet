@@ -16,6 +16,7 @@ pub type Unreadable =
   | no_subject
   | repeated(Heading)
   | too_wide(row: Int)
+  | too_many_tabs(row: Int)
   | malformed(line: Int, csv.ErrorKind)
 
 // Without it, Excel doesn't take the file for UTF-8.
@@ -23,6 +24,9 @@ const byte_order_mark = "\u{feff}"
 
 // Tabs come first, so that a table of one column isn't split at the commas in its cells.
 const separators: List<Separator> = ['\t', ';', ',']
+
+const cell_ends = ascii_set("\t\r\n")
+const spaces = ascii_set(" ")
 
 // A spreadsheet puts a cell such as 51°30'26"N on the clipboard as it is, with no quotes round it.
 const leniency = csv.Leniency { quotes: :allow_stray, trim_around_quotes: true }
@@ -32,6 +36,7 @@ pub fn Unreadable.message(self) -> Text {
     :no_subject => "The first row needs the heading “label” for specimens, or “name” for names."
     :repeated(heading) => "More than one column has the heading “{heading.name}”."
     :too_wide(row) => "Row {row} has more cells than there are headings. A cell that has the separator in it needs quotes."
+    :too_many_tabs(row) => "Row {row} has more cells than there are headings. A cell can't have a tab in it, even in quotes."
     :malformed(line, kind) => "The table can't be read at line {line}: {kind.message()}."
   }
 }
@@ -49,10 +54,12 @@ pub fn Row.cell(self, heading: Heading) -> Str { @cells.get(heading) else "" }
 pub fn is_blank(cell: Str) -> Bool { unicode.trim(cell).is_empty() }
 
 pub fn read(text: Str) -> Table {
-  lines = filled_lines(text, separator_in(text)) catch error {
+  separator = separator_in(text)
+  all_lines = lines_in(text, separator) catch error {
     fail Unreadable.malformed(error.line, error.kind)
   }
 
+  lines = all_lines.filter(line => line.is_filled())
   top = lines.first() else fail Unreadable.no_subject
   subject = subject_of(top.cells) else fail Unreadable.no_subject
   var columns = Map<Heading, Int>(), ignored = List<Text>()
@@ -70,13 +77,17 @@ pub fn read(text: Str) -> Table {
   rows = lines[1..].map(line => {
     number = line.number - top.number + 1
     if line.cells.find_last_where(it => not is_blank(it)) is some(last) and last >= top.cells.size {
-      fail Unreadable.too_wide(number)
+      fail if separator == '\t' { Unreadable.too_many_tabs(number) } else { :too_wide(number) }
     }
 
     Row { number, cells: Map.of(columns.keys(), it => (it, unmarked(line.cell(columns[it])))) }
   })
 
-  Table { subject, rows, ignored, multiline_rows: [] }
+  // Even a blank row is named, since it may be two ditto marks with a line break between them.
+  multiline_rows = all_lines
+    .filter(line => line.number >= top.number and line.has_line_break())
+    .map(line => line.number - top.number + 1)
+  Table { subject, rows, ignored, multiline_rows }
 }
 
 data Line { number: Int, cells: List<Text> }
@@ -84,17 +95,54 @@ data Line { number: Int, cells: List<Text> }
 // A row may leave off its last cells.
 fn Line.cell(self, at: Int) -> Str { @cells.get(at) else "" }
 
-// The rows that aren't blank, or only the first of them.
-fn filled_lines(text: Str, separator: Separator, only_first: Bool = false) -> List<Line> {
-  repaired = csv.repair(text, separator, leniency)
+fn Line.is_filled(self) -> Bool { not @cells.all(it => is_blank(it)) }
+
+fn Line.has_line_break(self) -> Bool { @cells.any(it => it.has('\n') or it.has('\r')) }
+
+// All the rows, or only as far as the first that isn't blank.
+fn lines_in(text: Str, separator: Separator, only_to_top: Bool = false) -> List<Line> {
+  is_tabbed = separator == '\t' and text.has('\t')
+  repaired =
+    csv.repair(if is_tabbed { with_lone_quotes_kept(text) } else { text }, separator, leniency)
   var reader = csv.reader(repaired, separator), lines = List<Line>()
   while reader.next() {
-    if reader.row.all(it => is_blank(it)) { continue }
     lines.push(Line { number: reader.row_number, cells: reader.row })
-    if only_first { break }
+    if only_to_top and lines[lines.size - 1].is_filled() { break }
   }
 
   lines
+}
+
+// A quote that isn't closed before the next tab is an ordinary character, such as a ditto mark.
+// Each cell that begins with one is put in quotes, so that it's read as it was typed.
+fn with_lone_quotes_kept(text: Str) -> Text {
+  var kept = ""
+  for stretch in text.trim_prefix(byte_order_mark).split_inclusive('\t') {
+    var rest = stretch
+    while not rest.is_empty() {
+      quoted = quoted_size(rest)
+      from = quoted else 0
+      end = from + (rest.bytes[from..].find_in(cell_ends) else rest.size - from)
+      cell = rest[..end]
+      kept += if quoted is none { "\"{cell.replace(`"`, `""`)}\"" } else { cell }
+
+      next = min(end + 1, rest.size)
+      kept += rest[end..next]
+      rest = rest[next..]
+    }
+  }
+
+  kept
+}
+
+// How far the quotes reach that open this text, which is 0 if none do, and none if they never
+// close.
+fn quoted_size(text: Str) -> Int? {
+  var rest = text.trim_start_chars(spaces).strip_prefix(`"`) else return 0
+  loop {
+    after = try rest.cut('"').1
+    rest = after.strip_prefix(`"`) else return text.size - after.size
+  }
 }
 
 // If none finds a heading, the table is refused, and a guess helps to give the right reason.
@@ -105,7 +153,7 @@ fn separator_in(text: Str) -> Separator {
 
 // How many columns would be read, if the cells were split at this separator.
 fn headings_found(text: Str, separator: Separator) -> Int {
-  [top] = (filled_lines(text, separator, only_first: true) catch _ { return 0 }) else return 0
+  top = (lines_in(text, separator, only_to_top: true) catch _ { return 0 }).last() else return 0
   subject = subject_of(top.cells) else return 0
   top.cells.count(title => heading_of(title, subject) is not none)
 }

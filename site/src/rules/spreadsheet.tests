@@ -108,17 +108,12 @@ test "between tabs, each cell stays in its own row and column, whatever quotes t
 ) {
   rows = scrawled_rows(seed)
   lines = ["label\tlocality\tfolder"] + rows.map(it => it.join("\t"))
-  found = read(lines.join(each("\n", "\r\n", "\r"))) catch unreadable {
-    // Something follows a cell that's in quotes and has a doubled quote, so it's ambiguous.
-    expect unreadable is :malformed(line, :text_after_quote) and lines[line - 1].contains(`""`)
-    return
-  }
-
+  found = read(lines.join(each("\n", "\r\n", "\r")))
   expect found.rows.size == rows.size and found.multiline_rows == []
   for at, row in rows {
     for column, cell in found.rows[at].cells.values() {
       is_in_quotes = row[column].trim() == "\"{cell.replace(`"`, `""`)}\""
-      expect cell == row[column] or is_in_quotes
+      expect cell.trim_start() == row[column].trim_start() or is_in_quotes
     }
   }
 }
@@ -142,4 +137,16 @@ test "with any separator, each line is a row, or is part of one that's named for
   }
 
   expect found.multiline_rows == joined.keys()
+}
+
+test "between tabs, a quote that would pass a tab or never closes is an ordinary character" {
+  expect sheets_in("label\tlocality\n\"Hale 1\tTor\"\nHale 2\t \"")
+    == [(2, `"Hale 1`, `Tor"`), (3, "Hale 2", ` "`)]
+  expect read("\u{feff}\"\tlabel\n\"\tHale 1").ignored == [`"`]
+  expect read("label\tlocality\nHale 1\t\"Tor\tnorth\"") fails Unreadable.too_many_tabs(2)
+}
+
+test "a cell of several lines is named in the headings, or in a row that's otherwise blank" {
+  expect read("label,\"notes\nHale 1,x\nHale 2,\"\nHale 3").multiline_rows == [1]
+  expect read("\nlabel\nHale 1\n\"\n\"\n\"Hale\r\n2\"").multiline_rows == [3, 4]
 }
