@@ -54,3 +54,57 @@ test "each thread runs from its sheet's folder to its species" {
   expect thread_of(tab, "Sayle 8") == "Velmora dentata to Velmora dentata"
   expect thread_of(tab, "Okoro 402") == "Not filed to Unsorted"
 }
+
+// The sheets are entered before their names, so their folder keeps its capitals.
+fn filed_in_capitals() -> BrowserTab {
+  tab = open_tab("/")
+  steps.pick(tab, "File", ["Start an empty revision"])
+  tab.click("Start over")
+  import_rows(tab, [
+    "label\tfolder\tspecies",
+    "Roe 1\tARDA ALBA\tArda alba",
+    "Roe 2\tARDA ALBA\tArda nana",
+    "Roe 3\tARDA ALBA\tArda nana",
+  ])
+  import_rows(tab, [
+    "name\tauthor\tdate\ttype",
+    "Arda\tRoe\t1800\tRoe 1",
+    "Arda alba\tRoe\t1800\tRoe 1",
+    "Arda nana\tRoe\t1810\tRoe 2",
+  ])
+  tab.click(css("[role=tab]", showing: "Folders"))
+  tab
+}
+
+fn import_rows(tab: BrowserTab, rows: [Str]) {
+  steps.preview_pasted(tab, rows)
+  tab.click("Import")
+}
+
+test "a folder that has its name in other capitals is left alone, even after a sheet is edited" {
+  set_time_limit(120s)
+  tab = filed_in_capitals()
+  jobs: List<Text> = ["Move Roe 2, Roe 3 from “ARDA ALBA” to a new folder, “Arda nana”."]
+  expect tab.texts(css(".jobs li")) == jobs
+  tab.click(role(:button, "Roe 1"))
+  tab.click("Edit…")
+  tab.type("Locality", "Tor")
+  tab.click("Save")
+  expect tab.texts(css(".jobs li")) == jobs
+}
+
+test "sheets that are added to a folder in any capitals lie in that one folder" {
+  set_time_limit(120s)
+  tab = filed_in_capitals()
+  import_rows(tab, [
+    "label\tfolder\tspecies",
+    "Roe 4\tARDA ALBA\tArda alba",
+    "Roe 5\tArda Alba\tArda nana",
+  ])
+  expect tab.texts(css(".jobs li"))
+    == ["Move Roe 2, Roe 3, Roe 5 from “ARDA ALBA” to a new folder, “Arda nana”."]
+  expect tab.texts(css("g.from text")) == ["ARDA ALBA"]
+  expect tab.count(css("figure path.changes")) == 3
+  tab.click("Mark all as done")
+  expect tab.is_visible("There's nothing to relabel or move.")
+}
