@@ -40,7 +40,8 @@ This is far simpler than the real Code of nomenclature. These were our choices, 
 - Epithets keep their endings in any genus, and there are no other ranks.
 - No two names share a spelling, and no two specimens a label. Labels count as the same if they differ only in capitals, extra spaces, invisible characters or how an accent was typed. A type's label can be corrected, but a type can't be deleted before its names. A group goes when its last sheet leaves.
 - If another tab has changed the name, the sheets or the folder jobs that a decision is about, the decision is refused and the page says so. A form keeps what you typed, but has to be opened again if its own name or sheet has changed.
-- A sheet stays in its present folder until its species has a name. A folder's label keeps the capitals that you type, unless it's made of a genus and an epithet that have been entered.
+- A sheet stays in its present folder until its species has a name. A folder's label keeps the capitals that you type, unless it's made of a genus and an epithet that have been entered. Editing anything else on a sheet leaves that label alone.
+- Folder labels that differ only in capitals are one folder, however and whenever they were entered. So are those that differ in extra spaces or in how an accent was typed. **Folders** calls it what its first sheet does, and one that has the right name in other capitals needs no relabeling.
 - A file that breaks one of the rules under "Checked as it runs" is refused whole, and not repaired. If the browser's own save does, the page says so and shows the example, or the last revision that it could read. From then on, **File** can download the latest such save, to be mended by hand and opened.
 
 ## Correcting a genus
@@ -152,7 +153,7 @@ A preview has a list of the rows, and the whole revision that the import would l
 - That every group is listed once, that each synonym is under its accepted name, why a name is unplaced, the totals, the list of new pairings, and which names a forecast mentions. These are compared with a separate, plain model after each step of random sessions, which have years, months and days, every kind of move, choices and corrections. So are the sentence and the number for a respelled genus and for its Undo, and which other names are mentioned then.
 - That more than three groups with no type are counted and not listed, and which pair a refused respelling names, by examples.
 - The rest of the checklist's order and wording, by examples.
-- The folder jobs, and the sheets that wait. A simulated curator does the jobs in order on random revisions, and has to end with each sheet under its name.
+- The folder jobs, and the sheets that wait. A simulated curator does the jobs in order on random revisions, with labels in any capitals, and has to end with each sheet under its name and none thrown out.
 - That each line of a table is a row, or part of one that the preview names, and that a cell between tabs stays in its column, on random tables with stray quotes.
 - The rest of reading a table, which rows are bad and why, and what the downloads say, by examples. The downloads haven't been opened in a real spreadsheet.
 - Where new sheets go, what a row corrects and the preview's counts, which are compared with the plain model on random tables. After each, importing the same table or either download has to change nothing. So does a download whose cells have random text.

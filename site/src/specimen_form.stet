@@ -3,6 +3,7 @@ import ./desk
 import ./plant { Plant }
 import ./record_dialog { RecordDialog }
 import ./rules/drafts { Mistake }
+import ./rules/folders
 import ./rules/revision { Refusal }
 import ./rules/specimens { Flower, Leaf, Sheet, Specimen }
 import ./suggesting { SuggestingField }
@@ -21,14 +22,15 @@ pub fn correct(specimen: Specimen) {
 }
 
 fn save() {
-  sheet = drafts.tidied(@draft, desk.revision)
   if copy @original is some(specimen) {
+    sheet = drafts.corrected(specimen.sheet, @draft, desk.revision)
     desk.change(
       "Edit {sheet.label}",
       :specimen(specimen),
       it => it.correct_specimen(specimen.id, sheet),
     )
   } else {
+    sheet = drafts.tidied(@draft, desk.revision)
     desk.change("Add {sheet.label} to Unsorted", :nothing, it => { _ = it.add_specimen(sheet) })
   }
 
@@ -76,7 +78,7 @@ pub view SpecimenForm() {
       label="Folder"
       hint="The label of the folder that it's in today. Leave it empty if it isn't filed."
       text={edit @draft.folder}
-      choices={desk.revision.specimens.map(it => it.sheet.folder)}
+      choices={folders.in_use(desk.revision).values()}
     />
     <Looks/>
   </RecordDialog>

@@ -78,8 +78,16 @@ pub fn tidied(typed: Sheet, revision: Revision) -> Sheet {
   }
 }
 
-// A folder that's labeled with a name is spelled as that name is, so that the two compare equal.
-// Only the entered genera and epithets count, since "Loan NY" has the shape of a name too.
+// A folder that was left alone in the form keeps its capitals.
+pub fn corrected(was: Sheet, typed: Sheet, revision: Revision) -> Sheet {
+  claim if succeeds { result.is_labeled() }
+
+  sheet = tidied(typed, revision)
+  if typed.folder == was.folder { Sheet { ..sheet, folder: was.folder } } else { sheet }
+}
+
+// A folder that's labeled with a name gets that name's capitals. Only the entered genera and
+// epithets count, since "Loan NY" has the shape of a name too.
 fn tidied_folder(typed: Str, revision: Revision) -> Text {
   folder = unicode.words(typed).join(" ")
   spelling = Spelling.parse(folder) else return folder

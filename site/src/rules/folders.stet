@@ -1,4 +1,5 @@
 // The work that would bring the herbarium's folders into line with the revision.
+import unicode
 import ./revision { Revision }
 import ./specimens { Sheet, Specimen }
 import ./taxa
@@ -7,28 +8,52 @@ import ./taxa
 pub data Batch { from: Text, to: Text, sheets: List<Specimen> }
 pub type Job = relabel(Batch) | refile(Batch) | start_folder(Batch) | retire(folder: Text)
 
+// Which folder a label is on. Labels that differ only in capitals or spacing are on the same one,
+// so compare these and never the labels.
+pub type Folder = distinct Text
+
+pub fn labeled(label: Str) -> Folder { Folder(unicode.name_key(unicode.words(label).join(" "))) }
+
+pub fn holding(specimen: Specimen) -> Folder { labeled(specimen.sheet.folder) }
+
+// Each folder that's in use, and its label as its first sheet has it.
+pub fn in_use(revision: Revision) -> Map<Folder, Text> {
+  var labels = Map<Folder, Text>()
+  for specimen in revision.specimens {
+    _ = labels.get_or_insert(holding(specimen), specimen.sheet.folder)
+  }
+
+  _ = labels.swap_remove(labeled(""))
+  labels
+}
+
 // A sheet only needs another folder once its species has a name.
 fn misfiled(revision: Revision) -> List<Batch> {
+  labels = in_use(revision)
   var batches = List<Batch>()
   for species in taxa.species(revision) {
     to = species.outcome.spelling()?.text() else continue
-    for from, sheets in species.members.group_by(member => member.sheet.folder) {
-      if from != to { batches.push(Batch { from, to, sheets }) }
+    for folder, sheets in species.members.group_by(holding) {
+      if folder != labeled(to) {
+        batches.push(Batch { from: labels.get(folder) else "", to, sheets })
+      }
     }
   }
 
-  batches.sorted_by(batch => (batch.from, batch.to))
+  batches.sorted_by(batch => (Text(labeled(batch.from)), batch.to))
 }
 
 // The jobs are to be done in order. Folders are relabeled before any sheet moves, so that none is
 // put in a folder that's about to change its name.
 pub fn jobs(revision: Revision) -> List<Job> {
-  var labels = Set.of(revision.specimens.map(it => it.sheet.folder))
-  var found = List<Job>(), loose = List<Batch>()
+  contents = revision.specimens.group_by(holding)
+  var labels = in_use(revision), found = List<Job>(), loose = List<Batch>()
   for batch in misfiled(revision) {
-    if is_whole_folder(revision, batch) and not labels.has(batch.to) {
-      labels.swap_remove(batch.from)
-      labels.add(batch.to)
+    (from, to) = (labeled(batch.from), labeled(batch.to))
+    is_whole_folder = batch.from != "" and batch.sheets.size == contents[from].size
+    if is_whole_folder and not labels.has(to) {
+      _ = labels.swap_remove(from)
+      labels[to] = batch.to
       found.push(:relabel(batch))
     } else {
       loose.push(batch)
@@ -36,18 +61,14 @@ pub fn jobs(revision: Revision) -> List<Job> {
   }
 
   for batch in loose {
-    found.push(if labels.has(batch.to) { :refile(batch) } else { :start_folder(batch) })
-    labels.add(batch.to)
+    to = labeled(batch.to)
+    found.push(if labels.has(to) { :refile(batch) } else { :start_folder(batch) })
+    labels[to] = batch.to
   }
 
-  still_used = Set.of(refiled(revision).specimens.map(it => it.sheet.folder))
-  emptied = labels.keys().filter(label => label != "" and not still_used.has(label))
-  found + emptied.sorted().map(label => Job.retire(label))
-}
-
-fn is_whole_folder(revision: Revision, batch: Batch) -> Bool {
-  batch.from != ""
-    and batch.sheets.size == revision.specimens.count(it => it.sheet.folder == batch.from)
+  still_used = in_use(refiled(revision))
+  emptied = labels.keys().filter(folder => not still_used.has(folder))
+  found + emptied.sorted_by(folder => Text(folder)).map(folder => Job.retire(labels[folder]))
 }
 
 // The revision once every job has been done.

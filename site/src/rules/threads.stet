@@ -1,5 +1,6 @@
 // Lays out a drawing with a thread for each sheet, from the folder that it's in to its species.
 // Threads that come together are a lump, and threads that part are a split.
+import ./folders
 import ./revision { Revision }
 import ./specimens { Specimen, SpecimenId }
 import ./taxa
@@ -29,7 +30,8 @@ pub fn lay_out(revision: Revision) -> Drawing {
   right = stack(routes.group_by(route => species_title(route)).into_list())
 
   // A folder goes opposite the middle of its sheets, so that few threads cross.
-  by_folder = routes.group_by(route => folder_title(route.specimen)).into_list()
+  labels = folders.in_use(revision)
+  by_folder = routes.group_by(route => folder_title(route.specimen, labels)).into_list()
   left = stack(
     by_folder.sorted_by(((_, held)) => held.sum(it => right.ends[it.specimen.id]) / held.size)
   )
@@ -42,7 +44,7 @@ pub fn lay_out(revision: Revision) -> Drawing {
       from_y: left.ends[id],
       to_y: right.ends[id],
       is_type: not revision.names_typified_by(id).is_empty(),
-      changes: route.species is some(title) and title != sheet.folder,
+      changes: route.species is some(title) and folders.labeled(title) != folders.holding(route.specimen),
     }
   })
 
@@ -64,8 +66,8 @@ fn routes_in(revision: Revision) -> List<Route> {
 
 fn species_title(route: Route) -> Text { route.species else "Unsorted" }
 
-fn folder_title(specimen: Specimen) -> Text {
-  if specimen.sheet.folder == "" { "Not filed" } else { specimen.sheet.folder }
+fn folder_title(specimen: Specimen, labels: Map<folders.Folder, Text>) -> Text {
+  labels.get(folders.holding(specimen)) else "Not filed"
 }
 
 fn stack(groups: [(Text, List<Route>)]) -> Column {
