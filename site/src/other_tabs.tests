@@ -185,3 +185,46 @@ test "every decision goes ahead beside another tab's work on something else" {
   expect alone.stored(:unsent, "revision") != json.encode(theirs)
   expect decision.saved_after(json.encode(theirs)) == alone.stored(:unsent, "revision")
 }
+
+// A busy tab hears of another's save only when it's done, which may be after it has saved too. Tabs
+// in separate browsers stand in for that, until `meet` tells each what the other has stored.
+fn busy_tabs(start: Revision) -> (BrowserTab, BrowserTab) {
+  tabs = (open_tab("/", browser: "first"), open_tab("/", browser: "second"))
+  for tab in [tabs.0, tabs.1] { tab.store(:unsent, "revision", json.encode(start)) }
+  tabs
+}
+
+// Where both have stored something under one key, the later tab's stays.
+fn meet(earlier: BrowserTab, later: BrowserTab) {
+  for (from, to) in [(later, earlier), (earlier, later)] {
+    for key in from.stored_keys(:unsent) { to.store(:unsent, key, from.stored(:unsent, key)) }
+  }
+}
+
+fn add_sheet(tab: BrowserTab, label: Str) {
+  pick(tab, "Add", ["A specimen…"])
+  tab.type("Collector and number", label)
+  tab.click("Save")
+}
+
+fn named_as_lost(tab: BrowserTab) -> List<Text> { tab.texts(css(".lost li")) }
+
+test "when two tabs save at once, both say which sheet wasn't kept, until that's dismissed" {
+  set_time_limit(120s)
+  (first, second) = busy_tabs(Revision())
+  add_sheet(first, "One")
+  add_sheet(second, "Two")
+  meet(first, second)
+  for tab in [first, second] {
+    expect tab.texts(css(".unsorted .collector")) == ["Two"]
+    expect named_as_lost(tab) == ["Add One to Unsorted"]
+  }
+
+  add_sheet(second, "Three")
+  second.reload()
+  expect named_as_lost(second) == ["Add One to Unsorted"]
+  second.click("Dismiss")
+  expect named_as_lost(second) == []
+  second.reload()
+  expect named_as_lost(second) == []
+}
