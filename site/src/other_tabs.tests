@@ -228,3 +228,35 @@ test "when two tabs save at once, both say which sheet wasn't kept, until that's
   second.reload()
   expect named_as_lost(second) == []
 }
+
+test "whatever was decided, it's named if another tab's save has taken its place" {
+  set_time_limit(240s)
+  decision = each(Decision.all)
+  (mine, theirs) = busy_tabs(decision.start())
+  decision.prepare(mine, decision.start())
+  mine.click(decision.control)
+  told = steps.news(mine)[0]
+  add_sheet(theirs, "Wren 9")
+  meet(mine, theirs)
+  expect named_as_lost(mine) == [told] and named_as_lost(theirs) == [told]
+}
+
+test "however many sheets each tab has added, each is either kept or named, and never both" {
+  set_time_limit(240s)
+  (first, second) = busy_tabs(Revision())
+  var labels = List<Text>()
+  for round in 0..2 {
+    (by_first, by_second) = if round == 0 { each((1, 2), (2, 1)) } else { each((0, 1), (1, 1)) }
+    for at in 0..by_first + by_second {
+      labels.push("Roe {labels.size}")
+      add_sheet(if at < by_first { first } else { second }, labels[labels.size - 1])
+    }
+
+    meet(first, second)
+    for tab in [first, second] {
+      kept = tab.texts(css(".unsorted .collector"))
+      expect named_as_lost(tab)
+        == labels.filter(it => not kept.has(it)).map(it => "Add {it} to Unsorted")
+    }
+  }
+}
