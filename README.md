@@ -40,6 +40,7 @@ This is far simpler than the real Code of nomenclature. These were our choices, 
 - Epithets keep their endings in any genus, and there are no other ranks.
 - No two names share a spelling, and no two specimens a label. Labels count as the same if they differ only in capitals, extra spaces, invisible characters or how an accent was typed. A type's label can be corrected, but a type can't be deleted before its names. A group goes when its last sheet leaves.
 - If another tab has changed the name, the sheets or the folder jobs that a decision is about, the decision is refused and the page says so. A form keeps what you typed, but has to be opened again if its own name or sheet has changed.
+- If two tabs save at once, one's change is kept, and the top of every tab names the change that wasn't. That notice outlasts a reload and later changes, until it's dismissed. The page doesn't make the change again for you.
 - A sheet stays in its present folder until its species has a name. A folder's label keeps the capitals that you type, unless it's made of a genus and an epithet that have been entered. Editing anything else on a sheet leaves that label alone.
 - Folder labels that differ only in capitals are one folder, however and whenever they were entered. So are those that differ in extra spaces or in how an accent was typed. **Folders** calls it what its first sheet does, and one that has the right name in other capitals needs no relabeling.
 - A file that breaks one of the rules under "Checked as it runs" is refused whole, and not repaired. If the browser's own save does, the page says so and shows the example, or the last revision that it could read. From then on, **File** can download the latest such save, to be mended by hand and opened.
@@ -88,6 +89,7 @@ These were our choices, and are open to question too.
 ## Limits
 
 - **Quotes in a table.** Two stray quotes with no tab between them can't be told from a cell of several lines, so the rows that they span become one. That happens to ditto marks between commas or semicolons, in a table of one column, and where one ends a row and another begins the next. Unless the table is refused, the preview names that row, but still lets you import it. Between tabs, no cell can have a tab in it. Without tabs, a quote that's never closed is refused.
+- **Two tabs.** The browser has no lock on its storage, so two changes can't both be kept if the second is made before its tab has heard of the first. With 2,000 sheets and 1,301 names, one was named as not kept at up to 0.1 seconds apart, and both were kept from 0.15 seconds. A tab that's still busy with its last change hears later. No moment was found in which a loss goes unnamed. It would if the other tab still ran an older version of the page, if storage had no room for the change's name, or for all but the last 50 changes of one such clash.
 
 ## What's proved
 
@@ -134,10 +136,11 @@ A preview has a list of the rows, and the whole revision that the import would l
 - It has every addition and correction that's listed, and no other. No correction changes a label or a spelling.
 - It has every sheet that was entered, in the same place, every name, with the same type, and every choice between two entered names. That it adds no choice is only tested.
 
-**Saving** (app.stet)
+**Saving** (app.stet, saves.stet)
 
 - The page writes its save in one place, and always after the step that rereads it. The proof relies on Stet's experimental model of pages.
-- That the step picks up another tab's work, and that the work survives, is only tested. If two tabs make a change at nearly the same time, one can be lost without warning. With 2,000 specimens and 1,300 names, that has happened to changes two seconds apart (REVIEWS.md).
+- A new save lists its own change, and never lists one that the save before it had lost.
+- That the step picks up another tab's work, that the work survives, and that a lost change is named, are only tested. slow/two_tabs.mjs does that in two real tabs, at full size.
 
 ## Checked as it runs
 
@@ -166,7 +169,7 @@ Another imports 2,000 specimens in 500 species. In the built page, the preview t
 
 ## The code
 
-site/src/rules/ has no vars or views. Begin with revision.stet, which is all that's saved, and go on to priority.stet, naming.stet and checklist.stet. ties.stet has only proofs. An import goes from spreadsheet.stet through entries.stet and placing.stet to imports.stet. model.tests is the plain model, and sessions.tests and random_imports.tests compare the page's rules with it. In site/src/, desk.stet has the open revision and its history, hand.stet has dragging, and the rest are mostly views.
+site/src/rules/ has no vars or views. Begin with revision.stet, which is the work that's saved, and go on to priority.stet, naming.stet and checklist.stet. ties.stet has only proofs. An import goes from spreadsheet.stet through entries.stet and placing.stet to imports.stet. model.tests is the plain model, and sessions.tests and random_imports.tests compare the page's rules with it. In site/src/, desk.stet has the open revision and its history, receipts.stet has the names of recent changes, hand.stet has dragging, and the rest are mostly views.
 
 The page uses Stet's look, icons, panes, data table, undo, uploads, dialogs, toasts, tabs, menus, tooltips, shortcuts and combobox. Three parts that might have fitted were left:
 

@@ -5,7 +5,9 @@ import widgets/tooltips
 import ./desk
 import ./ghost { Ghost }
 import ./keys
+import ./lost_changes { LostChanges }
 import ./name_form { NameForm }
+import ./receipts
 import ./specimen_form { SpecimenForm }
 import ./toolbar { Toolbar }
 import ./workspace { Workspace }
@@ -13,7 +15,7 @@ import ./workspace { Workspace }
 // No handler saves the revision without first reading what another tab may have saved, and none
 // has another way to write.
 claim before desk.show(_, _) { desk.catch_up called }
-claim never uses Storage.set except [desk.show]
+claim never uses Storage.set except [desk.show, receipts.discard]
 
 view Page() {
   <div class="app" on.keydown={keys.press(event)}>
@@ -22,6 +24,7 @@ view Page() {
       <p>"A name goes wherever its type specimen goes."</p>
       <Toolbar/>
     </header>
+    <LostChanges/>
     <main><Workspace/></main>
     <Ghost/>
     <NameForm/>

@@ -1,8 +1,10 @@
 // The revision that's open, which is saved in the browser. Every change to it goes through
 // `change`, so each can be undone and is reported.
+import format { Flat }
 import storage
 import extra/undo { History }
 import widgets/toasts
+import ./receipts
 import ./rules/effects { Effect }
 import ./rules/example
 import ./rules/folders
@@ -11,6 +13,7 @@ import ./rules/moves { Move }
 import ./rules/names { Name }
 import ./rules/premises { Premise }
 import ./rules/revision { Refusal, Revision }
+import ./rules/saves { Save }
 import ./rules/specimens { SpecimenId }
 import ./rules/taxa
 
@@ -19,15 +22,24 @@ pub const most_undo_steps = 200
 // The latest decision, and what came of it.
 pub data News { decision: Text, effects: List<Effect> }
 
+pub data LostChange { key id: Text, decision: Text }
+
 pub var news: News? = none
+pub var lost: List<LostChange> = []
 pub var selection: List<SpecimenId> = []
 var history = History<Revision>.new(max_steps: most_undo_steps)
 var has_set_aside = set_aside() is not none
 
-live saved =
-  storage.slot("revision", example.lanternworts(), area: :unsent, on.outside_change: forget_past())
+live saved = storage.slot(
+  "revision",
+  Save { revision: Flat(example.lanternworts()) },
+  area: :unsent,
+  on.outside_change: forget_past(),
+)
 
-pub live revision = @saved.value
+live other_tabs = storage.watch(receipts.prefix, on.outside_change: look_for_lost())
+
+pub live revision = @saved.value.revision.value
 pub live genera = taxa.genera(@revision)
 pub live species = taxa.species(@revision)
 pub live pairings = taxa.new_pairings(@species)
@@ -109,10 +121,43 @@ pub fn redo() {
 fn catch_up() { @saved.read_again() }
 
 fn show(decision: Str, next: Revision) {
-  @news = News { decision, effects: effects.between(@revision, next) }
+  // The effects can take seconds to work out, and no other tab knows of the change until it's
+  // saved.
+  before = copy @revision
+  save(decision, next)
+  @news = News { decision, effects: effects.between(before, next) }
   @selection = []
-  @saved.set(next)
   @has_set_aside = set_aside() is not none
+}
+
+// Other tabs hear of these writes in order, so none finds a receipt without a save that lists it.
+fn save(decision: Str, revision: Revision) {
+  change = receipts.new_id()
+  next = @saved.value.followed_by(change, revision)
+  for id in receipts.ids() {
+    if next.has_lost(id) and not @saved.value.has_lost(id) { receipts.discard(id) }
+  }
+
+  @saved.set(next)
+  receipts.leave(change, decision)
+}
+
+task look_for_lost_on_opening { look_for_lost() }
+
+fn look_for_lost() {
+  catch_up()
+  list_lost()
+}
+
+fn list_lost() {
+  @lost = receipts.ids()
+    .filter(id => @saved.value.has_lost(id))
+    .filter_map(id => LostChange { id, decision: try receipts.decision(id) })
+}
+
+pub fn dismiss_lost() {
+  for change in @lost { receipts.discard(change.id) }
+  @lost = []
 }
 
 // Undoing past another tab's change would erase it.
@@ -121,6 +166,7 @@ fn forget_past() {
   @news = none
   @selection = []
   @has_set_aside = set_aside() is not none
+  list_lost()
 }
 
 // The text of the latest save that couldn't be read.

@@ -78,5 +78,5 @@ test "a move builds on a save that this tab hasn't heard of yet" {
   expect name_over(tab, "Merrow 90") == "Velmora aurea Ashby, 1798"
   expect name_over(tab, "Dray 3") == "Quillaria cordata (Fenn) comb. nov."
   tab.click("Undo")
-  expect tab.stored(:unsent, "revision") == theirs and tab.is_disabled("Undo")
+  expect steps.saved_revision(tab) == theirs and tab.is_disabled("Undo")
 }

@@ -171,7 +171,7 @@ test "the tables that were just downloaded change nothing" {
   }
 
   tab.click("Undo")
-  expect tab.stored(:unsent, "revision") == json.encode(lanternworts())
+  expect steps.saved_revision(tab) == json.encode(lanternworts())
 }
 
 test "a table that can't be read is refused with the reason" {
@@ -209,7 +209,7 @@ test "after another tab's change, a fresh preview is shown in place of the impor
   tab.click("Import")
   expect tab.texts(css(".unsorted .collector")) == ["Fenn 1", "Okoro 402", "Roe 1", "Roe 2"]
   tab.click("Undo")
-  expect tab.stored(:unsent, "revision") == json.encode(theirs)
+  expect steps.saved_revision(tab) == json.encode(theirs)
 }
 
 test "the keys for Undo don't reach the revision while a table is being pasted" {

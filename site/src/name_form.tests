@@ -102,7 +102,7 @@ test "one correction respells a genus and its species, and one Undo takes it bac
   expect tab.texts(css(".jobs li"))
     == ["elegans", "montana", "rosea"].map(it => "Relabel “Quillaria {it}” as “Quilaria {it}”.")
   tab.click("Undo")
-  expect tab.stored(:unsent, "revision") == json.encode(lanternworts()) and tab.is_disabled("Undo")
+  expect steps.saved_revision(tab) == json.encode(lanternworts()) and tab.is_disabled("Undo")
   expect steps.news(tab) == ["Undo", "Quilaria is respelled Quillaria, along with 4 species names."]
 }
 

@@ -1,9 +1,11 @@
 // Another tab may change the revision between the botanist's seeing it and their decision.
+import format { Flat }
 import json
-import test_tabs { BrowserTab, css, open_tab, role }
+import test_tabs { BrowserTab, css, open_tab, role, wait }
 import ./rules/example { lanternworts }
 import ./rules/helpers { citation, joined, lumped, marked, named, sheet_id }
 import ./rules/revision { Revision }
+import ./rules/saves { Save, most_listed }
 import ./rules/specimens { Sheet }
 import ./steps { lump, name_over, pick, respelling_notice }
 
@@ -58,7 +60,7 @@ test "a genus isn't respelled until the form has counted another tab's new speci
 
   expect respelling_notice(tab) == "5 species names will be respelled too."
   tab.click("Save")
-  expect tab.stored(:unsent, "revision")
+  expect steps.saved_revision(tab)
     == json.encode(theirs).replace(`"genus":"Quillaria"`, `"genus":"Quilaria"`)
 }
 
@@ -144,7 +146,7 @@ fn Decision.saved_after(self, theirs: Str, is_heard: Bool = false) -> Text? {
   @prepare(tab, @start())
   tab.store(:unsent, "revision", theirs, is_heard: is_heard)
   tab.click(@control)
-  tab.stored(:unsent, "revision")
+  steps.saved_revision(tab)
 }
 
 test "no decision lands on other plants that have the same ids" {
@@ -182,8 +184,8 @@ test "every decision goes ahead beside another tab's work on something else" {
   alone = open_tab("/", browser: "another")
   decision.prepare(alone, theirs)
   alone.click(decision.control)
-  expect alone.stored(:unsent, "revision") != json.encode(theirs)
-  expect decision.saved_after(json.encode(theirs)) == alone.stored(:unsent, "revision")
+  expect steps.saved_revision(alone) != json.encode(theirs)
+  expect decision.saved_after(json.encode(theirs)) == steps.saved_revision(alone)
 }
 
 // A busy tab hears of another's save only when it's done, which may be after it has saved too. Tabs
@@ -250,6 +252,7 @@ test "however many sheets each tab has added, each is either kept or named, and 
     for at in 0..by_first + by_second {
       labels.push("Roe {labels.size}")
       add_sheet(if at < by_first { first } else { second }, labels[labels.size - 1])
+      wait(1s)
     }
 
     meet(first, second)
@@ -259,4 +262,43 @@ test "however many sheets each tab has added, each is either kept or named, and 
         == labels.filter(it => not kept.has(it)).map(it => "Add {it} to Unsorted")
     }
   }
+}
+
+test "tabs that take turns lose nothing, and aren't told that they have" {
+  set_time_limit(120s)
+  (first, second) = (open_tab("/"), open_tab("/"))
+  add_sheet(first, "One")
+  add_sheet(second, "Two")
+  add_sheet(second, "Three")
+  for button in ["Undo", "Redo", "Undo"] { second.click(button) }
+  for tab in [first, second] {
+    expect tab.texts(css(".unsorted .collector")) == ["Fenn 1", "Okoro 402", "One", "Two"]
+    expect named_as_lost(tab) == []
+  }
+}
+
+test "old changes stop being listed without seeming lost, and a lost one is still named" {
+  set_time_limit(120s)
+  tab = open_tab("/")
+  changes = List.filled_by(most_listed, at => "{at}")
+  tab.store(:unsent, "revision", json.encode(Save { revision: Flat(Revision()), changes }))
+  for id in changes + ["lost"] { tab.store(:unsent, "revision.change.{id}", "Change {id}") }
+  for label in ["One", "Two"] { add_sheet(tab, label) }
+  tab.reload()
+  expect named_as_lost(tab) == ["Change lost"]
+  expect tab.stored_keys(:unsent).count(it => it.starts_with("revision.change.")) == most_listed + 1
+}
+
+test "a save by an older version of the page is built on, and raises no alarm" {
+  set_time_limit(120s)
+  tab = open_tab("/")
+  add_sheet(tab, "One")
+  var theirs = json.decode<Revision>(tab.stored(:unsent, "revision") else "")
+  _ = theirs.add_specimen(Sheet { label: "Two" })
+  tab.store(:unsent, "revision", json.encode(theirs))
+  expect named_as_lost(tab) == []
+  add_sheet(tab, "Three")
+  tab.reload()
+  expect tab.texts(css(".unsorted .collector")) == ["Fenn 1", "Okoro 402", "One", "Two", "Three"]
+  expect named_as_lost(tab) == []
 }

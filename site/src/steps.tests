@@ -36,3 +36,9 @@ pub fn preview_pasted(tab: BrowserTab, rows: [Str]) {
 
 // What the name's form says about the species that would follow a genus.
 pub fn respelling_notice(tab: BrowserTab) -> Text { tab.texts(css("form [role=status]")).join("") }
+
+// The text that's saved, without the list of changes that led to it.
+pub fn saved_revision(tab: BrowserTab) -> Text? {
+  (revision, changes) = (try tab.stored(:unsent, "revision")).cut_text(`,"changes":[`)
+  if changes is none { revision } else { revision + "}" }
+}

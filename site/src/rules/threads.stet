@@ -44,7 +44,8 @@ pub fn lay_out(revision: Revision) -> Drawing {
       from_y: left.ends[id],
       to_y: right.ends[id],
       is_type: not revision.names_typified_by(id).is_empty(),
-      changes: route.species is some(title) and folders.labeled(title) != folders.holding(route.specimen),
+      changes: route.species is some(title)
+        and folders.labeled(title) != folders.holding(route.specimen),
     }
   })
 
