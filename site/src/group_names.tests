@@ -1,4 +1,4 @@
-import test_tabs { css, open_tab }
+import test_tabs { BrowserTab, css, open_tab }
 import ./steps { genus_titles, lump, name_over }
 
 with test_tabs
@@ -41,4 +41,55 @@ test "a genus's tie holds up its species, and a third name that overlaps asks af
   tab.click("Reopen the tie")
   expect tab.texts(css(".tie button")) == offered
   expect genus_titles(tab) == ["Velmora", "Undecided genus (Dray 3)"]
+}
+
+fn redate(tab: BrowserTab, group: Str, name: Str, date: Str) {
+  steps.pick(tab, "Actions for {group}", ["Edit or protect a name", name])
+  tab.type("Date", date)
+  tab.click("Save")
+}
+
+// Serrata (1843) is chosen over montana (March), and dentata (May) over serrata. Then all meet.
+fn three_names_met() -> BrowserTab {
+  tab = open_tab("/")
+  redate(tab, "Velmora dentata", "Velmora dentata", "1843-05")
+  redate(tab, "Velmora montana", "Velmora montana", "1843-03")
+  lump(tab, "Velmora montana", "Velmora serrata")
+  tab.click("Choose Velmora serrata")
+  steps.move_sheets(tab, ["Merrow 90"], ["As a new species of", "Velmora"])
+  lump(tab, "Velmora serrata", "Velmora dentata")
+  tab.click("Choose Velmora dentata")
+  lump(tab, "Velmora montana", "Velmora dentata")
+  tab
+}
+
+// Each of the other names in the species that holds Lund 204, without the reason.
+fn others(tab: BrowserTab) -> List<Text> {
+  lines = tab.texts(css(`.species:has([aria-label="Lund 204"]) .others li`))
+  lines.map(line => line.words().list()[..3].join(" ")).sorted()
+}
+
+test "a third name doesn't overturn a choice, and the new answer settles all three" {
+  set_time_limit(240s)
+  tab = three_names_met()
+  expect name_over(tab, "Lund 204") == "Undecided species (Lund 204)"
+  expect tab.texts(css(".tie button"))
+    == ["Choose Velmora serrata Lund, 1843", "Choose Velmora montana Merrow, Mar 1843"]
+  expect tab.texts(css(".totals")) == ["15 names entered: 6 accepted, 5 synonyms, 4 unplaced"]
+
+  (chosen, other) = each(("serrata", "montana"), ("montana", "serrata"))
+  tab.click("Choose Velmora {chosen}")
+  for reloads in [false, true] {
+    if reloads { tab.reload() }
+    expect name_over(tab, "Lund 204").starts_with("Velmora {chosen} ")
+    expect others(tab) == ["= Velmora dentata", "= Velmora {other}"]
+  }
+}
+
+test "a choice no longer holds up a name whose date has put it first" {
+  set_time_limit(120s)
+  tab = three_names_met()
+  redate(tab, "Undecided species (Lund 204)", "Velmora serrata", "1840")
+  expect name_over(tab, "Lund 204") == "Velmora serrata Lund, 1840"
+  expect tab.count(css(".tie")) == 0 and not tab.is_visible("Reopen the tie")
 }
