@@ -1,4 +1,5 @@
 // What's proved about ties, beyond the claims on `outcome`. The page calls none of this.
+import ./dates
 import ./names { Name }
 import ./naming { is_eligible, leads, outcome, wins }
 import ./priority { Ruling }
@@ -21,6 +22,16 @@ pub proof fn overlapping_dates_go_to_the_botanist(revision: Revision, group: Gro
   }
 
   naming.some_name_leads(revision, group, name)
+}
+
+// Only the botanist overturns a choice between two names whose dates and standing still tie them.
+pub proof fn no_choice_is_overturned(revision: Revision, group: Group, chosen: Name, over: Name) {
+  require is_eligible(revision, group, chosen)
+  require revision.rulings.has(Ruling { chosen: chosen.id, over: over.id })
+  require chosen.standing == over.standing and chosen.date.overlaps(over.date)
+  claim outcome(revision, group).winner() != over
+
+  dates.only_overlapping_dates_are_level(chosen.date, over.date)
 }
 
 // Choosing any name that's offered makes it the winner. A claim can't edit, so this is a function.
