@@ -34,7 +34,8 @@ This is far simpler than the real Code of nomenclature. These were our choices, 
 
 - A name whose epithet lives on in another genus is listed as a synonym of that pairing.
 - A date is a year, a month or a day. Dates that overlap, such as 1843 and May 1843, are tied. A tie only offers the names that no other beats, so of 1843, March 1843 and May 1843, it offers the first two.
-- A choice between tied names holds whenever they meet again. A third tied name asks afresh, unless one of the three has already been chosen over both the others.
+- A choice between tied names holds whenever they meet again. A third tied name asks afresh, unless one of the unbeaten names has already been chosen over the rest of them.
+- A name never wins unasked over an eligible one that was chosen over it, while their dates and standing still tie them. The tie is asked again, with only the unbeaten names on offer, and the new answer replaces any earlier choice that it contradicts. So if May 1843 was chosen over 1843, and March 1843 joins them, choosing 1843 puts it before May from then on.
 - If two species would get the same new pairing, neither does, until you enter it for one of them or reject one of the names.
 - A published pairing competes by its own date, so enter the name that it was based on too.
 - Epithets keep their endings in any genus, and there are no other ranks.
@@ -124,7 +125,8 @@ These hold for every revision, but say nothing of a call that panics. They're ab
 
 **Ties** (naming.stet, ties.stet)
 
-- A tie offers just the eligible names that no other beats. One of those wins exactly when it's alone, or the botanist has chosen it over each of the rest.
+- A tie offers just the eligible names that no other beats. One of those wins exactly when it's alone, or the botanist has chosen it over each of the rest and no choice stands against it.
+- No name wins while an eligible one of its standing, whose date overlaps its own, has been chosen over it.
 - If an eligible name has the winner's standing and their dates overlap, it only loses by a choice. The winner was chosen over it, or over an eligible name that's older than it.
 - Choosing any name that's offered makes it the winner, and reopening the tie offers them all again.
 

@@ -27,7 +27,10 @@ pub view GroupNames(taxon: Taxon) {
   if not @tied.is_empty() {
     <div class="tie">
       for name in @tied {
-        <button aria-label="Choose {name.spelling.text()}" on.click={desk.settle_tie(name, @tied)}>
+        <button
+          aria-label="Choose {name.spelling.text()}"
+          on.click={desk.settle_tie(name, naming.answered_by(desk.revision, taxon.group, name))}
+        >
           <span>"Choose " <Cited name={name}/></span>
         </button>
       }

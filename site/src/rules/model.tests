@@ -40,22 +40,33 @@ fn PlainName.rank(self) -> Rank {
   if @epithet == "" { :genus } else { :species }
 }
 
-pub fn World.leaders(self, rank: Rank, sheet: Int) -> List<PlainName> {
+fn World.eligible(self, rank: Rank, sheet: Int) -> List<PlainName> {
   genus = if rank == :species { @name_of(:genus, sheet) } else { none }
   here = @names.filter(it => it.rank() == rank and @mates(rank, sheet).has(it.sheet))
-  free = here.filter(name => {
+  here.filter(name => {
     same = @names.filter(it => it.genus == genus and it.epithet == name.epithet)
     (same + [name]).all(it => it.sheet == name.sheet and it.standing != :rejected)
   })
+}
 
+pub fn World.leaders(self, rank: Rank, sheet: Int) -> List<PlainName> {
+  free = @eligible(rank, sheet)
   free.filter(name => free.all(rival => not beats(rival, name)))
+}
+
+// The eligible names that were chosen over this one, and whose dates and standing still tie them.
+pub fn World.chosen_over(self, name: PlainName) -> List<PlainName> {
+  @eligible(name.rank(), name.sheet).filter(it => {
+    @rulings.has((it.text(), name.text())) and not beats(it, name) and not beats(name, it)
+  })
 }
 
 pub fn World.winner(self, rank: Rank, sheet: Int) -> PlainName? {
   level = @leaders(rank, sheet)
-  level.first_where(
-    name => level.count(it => @rulings.has((name.text(), it.text()))) == level.size - 1
-  )
+  level.first_where(name => {
+    level.count(it => @rulings.has((name.text(), it.text()))) == level.size - 1
+      and @chosen_over(name).is_empty()
+  })
 }
 
 pub fn World.name_of(self, rank: Rank, sheet: Int) -> Text? {

@@ -103,13 +103,19 @@ pub spec fn leads(revision: Revision, group: Group, name: Name) -> Bool {
   }
 }
 
-// Whether it leads, and the botanist has chosen it over each other name that does.
+// Whether it leads, the botanist has chosen it over each other name that does, and it has lost no
+// choice to an eligible name that's still tied with it.
 pub spec fn wins(revision: Revision, group: Group, name: Name) -> Bool {
-  leads(revision, group, name) and every rival in revision.names {
-    if rival != name and leads(revision, group, rival) {
-      revision.rulings.has(priority.Ruling { chosen: name.id, over: rival.id })
+  leads(revision, group, name)
+    and (every rival in revision.names {
+      if rival != name and leads(revision, group, rival) {
+        revision.rulings.has(priority.Ruling { chosen: name.id, over: rival.id })
+      }
+    })
+    and every rival in revision.names {
+      not (is_eligible(revision, group, rival)
+        and priority.has_lost_to(name, rival, revision.rulings))
     }
-  }
 }
 
 pub fn outcome(revision: Revision, group: Group) -> Outcome {
@@ -309,6 +315,12 @@ fn verdict(revision: Revision, group: Group) -> priority.Verdict {
     every name: Name { offered.has(name) == leads(revision, group, name) }
   }
 
+  prove every name: Name {
+    if wins(revision, group, name) {
+      every rival in candidates { not priority.has_lost_to(name, rival, revision.rulings) }
+    }
+  }
+
   prove if found is :tied(_) {
     every name: Name { not wins(revision, group, name) }
   }
@@ -330,6 +342,22 @@ pub fn front_runners(revision: Revision, group: Group) -> List<Name> {
   candidates = eligible(revision, group, genus_above(revision, group))
   prove every name: Name { candidates.has(name) == is_eligible(revision, group, name) }
   priority.front_runners(candidates)
+}
+
+// The names that a choice of `chosen` is about. Beside those on offer, it replaces the choice of
+// any that it lost to before.
+pub fn answered_by(revision: Revision, group: Group, chosen: Name) -> List<Name> {
+  claim every name: Name {
+    result.has(name)
+      == (leads(revision, group, name)
+        or (is_eligible(revision, group, name)
+          and priority.has_lost_to(chosen, name, revision.rulings)))
+  }
+
+  leaders = front_runners(revision, group)
+  candidates = eligible(revision, group, genus_above(revision, group))
+  prove every name: Name { candidates.has(name) == is_eligible(revision, group, name) }
+  candidates.filter(it => leaders.has(it) or priority.has_lost_to(chosen, it, revision.rulings))
 }
 
 // A name with the same epithet that has won another species of the same genus.

@@ -37,6 +37,12 @@ pub fn was_chosen(name: Name, over: Name, rulings: [Ruling]) -> Bool {
   rulings.has(Ruling { chosen: name.id, over: over.id })
 }
 
+// Whether the botanist chose `rival` over `name`, and no date or standing has since put `name`
+// first.
+pub fn has_lost_to(name: Name, rival: Name, rulings: [Ruling]) -> Bool {
+  rival.id != name.id and was_chosen(rival, name, rulings) and not outranks(name, rival)
+}
+
 pub fn decide(candidates: [Name], rulings: [Ruling]) -> Verdict {
   claim (result is :no_candidate) == candidates.is_empty()
 
@@ -79,7 +85,13 @@ pub fn decide(candidates: [Name], rulings: [Ruling]) -> Verdict {
     }
   }
 
-  // A tie offers just the names that no other outranks, and lasts only until one of them is chosen.
+  // The winner has lost no choice, even to a name that a third outranks.
+  claim if result is :won_by(winner) {
+    every rival in candidates { not has_lost_to(winner, rival, rulings) }
+  }
+
+  // A tie offers just the names that no other outranks, and lasts only until one of them is chosen,
+  // and has no choice standing against it.
   claim if result is :tied(offered) {
     offered == candidates.filter(name => every rival in candidates { not outranks(rival, name) })
   }
@@ -87,9 +99,9 @@ pub fn decide(candidates: [Name], rulings: [Ruling]) -> Verdict {
   claim if result is :tied(offered) { offered.size >= 2 }
   claim if result is :tied(offered) {
     every name in offered {
-      any rival in offered {
+      (any rival in offered {
         rival.id != name.id and not rulings.has(Ruling { chosen: name.id, over: rival.id })
-      }
+      }) or any rival in candidates { has_lost_to(name, rival, rulings) }
     }
   }
 
@@ -108,6 +120,7 @@ pub fn decide(candidates: [Name], rulings: [Ruling]) -> Verdict {
   leaders = front_runners(candidates)
   chosen = leaders.first_where(name => {
     leaders.all(rival => rival.id == name.id or was_chosen(name, rival, rulings))
+      and not candidates.any(rival => has_lost_to(name, rival, rulings))
   })
 
   if chosen is some(winner) { :won_by(winner) } else { :tied(leaders) }

@@ -58,3 +58,11 @@ test "a bare year ties with the earliest month that's known in it" {
   expect decide([may, march], []) == :won_by(march)
   expect decide([year, may, march], []) == :tied([year, march])
 }
+
+test "a name that has lost a choice doesn't win unasked, even if a third beats the one it lost to" {
+  (year, march, may) = (name(1, "1843"), name(2, "1843-03"), name(3, "1843-05"))
+  expect decide([year, march, may], [ruling(1, 2)]) == :won_by(year)
+  expect decide([year, march, may], [ruling(1, 2), ruling(3, 1)]) == :tied([year, march])
+  expect decide([year, march, may], [ruling(2, 1), ruling(3, 1)]) == :won_by(march)
+  expect decide([year, march], [ruling(1, 2), ruling(3, 1)]) == :won_by(year)
+}

@@ -6,6 +6,7 @@ import ./effects { Effect }
 import ./helpers { citation, genus_of, named, sheet_id, species_of }
 import ./model { PlainName, Rank, World }
 import ./moves { Load, Move, Target }
+import ./naming
 import ./revision { Revision }
 import ./specimens { Group }
 import ./taxa { Taxon }
@@ -106,12 +107,13 @@ fn Session.rule_on_a_tie(edit self) {
   }
 
   at = @dice.below(level.size)
-  @world.rulings.retain(((chosen, over)) => over != level[at] or not level.has(chosen))
-  for over in level {
-    if over != level[at] { @world.rulings.push((level[at], over)) }
-  }
+  overruled = @world.chosen_over(@world.leaders(rank, sheet)[at]).map(name => name.text())
+  losers = Set.of(level + overruled).keys().filter(it => it != level[at])
+  @world.rulings.retain(((chosen, over)) => over != level[at] or not losers.has(chosen))
+  for over in losers { @world.rulings.push((level[at], over)) }
 
-  @revision.settle_tie(ids[at], ids)
+  answered = naming.answered_by(@revision, @group(rank, sheet), named(@revision, level[at]))
+  @revision.settle_tie(ids[at], answered.map(name => name.id))
 }
 
 // Enters a name, or if it's there already, corrects or deletes it.

@@ -41,14 +41,15 @@ pub fn a_choice_settles_its_tie(revision: Revision, group: Group, chosen: Name) 
   :tied(offered) = outcome(revision, group) else return true
   if not offered.has(chosen) { return true }
 
+  answered = naming.answered_by(revision, group, chosen)
   var settled = copy revision
-  settled.settle_tie(chosen.id, offered.map(name => name.id))
-  prove every name in offered { is_eligible(revision, group, name) }
-  prove every name in offered {
+  settled.settle_tie(chosen.id, answered.map(name => name.id))
+  prove every name in answered { is_eligible(revision, group, name) }
+  prove every name in answered {
     revision.names.has(name) and name.is_genus() == (group is :genus(_))
   }
 
-  proof ids_tell_names_apart(revision, offered)
+  proof ids_tell_names_apart(revision, answered)
   proof rulings_leave_the_leaders(revision, settled, group)
   prove wins(settled, group, chosen)
   outcome(settled, group).winner() == chosen
@@ -96,6 +97,7 @@ proof fn rulings_leave_the_leaders(before: Revision, after: Revision, group: Gro
     }
   }
 
+  claim every name: Name { is_eligible(before, group, name) == is_eligible(after, group, name) }
   claim every name: Name { leads(before, group, name) == leads(after, group, name) }
 
   // The genus has the same leaders and the same rulings on them, and so the same name.
@@ -115,5 +117,6 @@ proof fn rulings_leave_the_leaders(before: Revision, after: Revision, group: Gro
 proof fn same_genus_same_leaders(before: Revision, after: Revision, group: Group) {
   require before.names == after.names and before.specimens == after.specimens
   require naming.genus_above(before, group) == naming.genus_above(after, group)
+  claim every name: Name { is_eligible(before, group, name) == is_eligible(after, group, name) }
   claim every name: Name { leads(before, group, name) == leads(after, group, name) }
 }

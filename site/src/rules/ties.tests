@@ -13,3 +13,21 @@ test "three rulings that go round in a circle ask afresh, and any of the names c
   expect a_choice_settles_its_tie(it, group, tied[each(0..3)])
   expect reopening_asks_again(it, group, tied[0], tied[1])
 }
+
+test "a new answer replaces just the earlier choices that it contradicts" {
+  var it = lanternworts()
+  it.add_name(citation("Velmora verna", "1843-03"), sheet_id(it, "Okoro 96"))
+  it.add_name(citation("Velmora tarda", "1843-05"), sheet_id(it, "Okoro 96"))
+  (serrata, verna) = (named(it, "Velmora serrata"), named(it, "Velmora verna"))
+  (tarda, elsewhere) = (named(it, "Velmora tarda"), named(it, "Velmora dentata"))
+  for (chosen, over) in [(serrata, verna), (tarda, serrata), (elsewhere, serrata)] {
+    it.settle_tie(chosen.id, [over.id])
+  }
+
+  (chosen, over_tarda) = each((serrata, true), (verna, false))
+  answered = naming.answered_by(it, species_of(it, "Okoro 96"), chosen)
+  it.settle_tie(chosen.id, answered.map(name => name.id))
+  expect priority.was_chosen(serrata, tarda, it.rulings) == over_tarda
+  expect priority.was_chosen(tarda, serrata, it.rulings) == not over_tarda
+  expect priority.was_chosen(elsewhere, serrata, it.rulings)
+}
