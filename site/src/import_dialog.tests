@@ -287,3 +287,21 @@ test "between commas, ditto marks join rows, and the preview names each row that
   preview_pasted(tab, ["label,notes", `Roe 1,"`, `Roe 2,"`, "Roe 3", `Roe 4,"`, `Roe 5,"`])
   expect tab.texts(css(".several-lines strong")) == ["Rows 2, 4 each have a cell of several lines."]
 }
+
+test "a species cell with a no-break space sends its sheet to that species" {
+  set_time_limit(120s)
+  tab = open_tab("/")
+  preview_pasted(tab, ["label\tspecies", "Roe 1\tVelmora\u{a0}aurea"])
+  expect counts(tab) == ["1", "0", "0", "0"]
+  tab.click("Import")
+  expect name_over(tab, "Roe 1") == "Velmora aurea Ashby, 1798"
+}
+
+test "a row whose label is a zero-width space is bad" {
+  set_time_limit(120s)
+  tab = open_tab("/")
+  preview_pasted(tab, ["label\tspecies", "\u{200b}\tVelmora aurea"])
+  expect notes(tab).first() == "2"
+    and notes(tab).last() == "Give the specimen's collector and number."
+  expect tab.is_disabled("Import")
+}

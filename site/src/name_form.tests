@@ -197,3 +197,15 @@ test "a respelling that would repeat a name is refused whole, and the form keeps
   expect ["Name", "Author", "Date"].map(it => tab.value(it)) == ["Quilaria", "Drey", "1837"]
   expect tab.stored(:unsent, "revision") == saved
 }
+
+test "a name that's typed with a no-break space is entered with an ordinary one" {
+  set_time_limit(120s)
+  tab = open_tab("/")
+  tab.click("Okoro 310")
+  tab.click("Make it a type…")
+  fill(tab, "Velmora\u{a0}nova", "Roe", "1900")
+  tab.click("Save")
+  expect steps.news(tab)
+    == ["Enter Velmora nova", "Velmora nova becomes a synonym of Velmora aurea."]
+  expect tab.stored(:unsent, "revision")?.contains(`{"genus":"Velmora","epithet":"nova"}`) == true
+}

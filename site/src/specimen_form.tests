@@ -1,4 +1,6 @@
+import json
 import test_tabs { css, open_tab, role }
+import ./rules/example { lanternworts }
 import ./steps { move_sheets, pick }
 
 with test_tabs
@@ -64,4 +66,17 @@ test "a folder that isn't labeled with a name keeps its capitals" {
   tab.press("enter")
   expect tab.attribute("Okoro 402", "data-tip")
     == "Leaves narrow, flowers yellow. From Mount Ebb. Filed under Loan NY."
+}
+
+test "a label that's a zero-width space is missing, though a saved revision may have one" {
+  set_time_limit(120s)
+  tab = open_tab("/")
+  pick(tab, "Add", ["A specimen…"])
+  tab.paste("Collector and number", "\u{200b}")
+  tab.click("Save")
+  expect tab.is_visible("Give the specimen's collector and number.")
+  tab.click("Cancel")
+
+  tab.store(:unsent, "revision", json.encode(lanternworts()).replace("Okoro 402", "\u{200b}"))
+  expect tab.count(css(".unsorted .collector")) == 2 and tab.count(css(".dock .alert")) == 0
 }

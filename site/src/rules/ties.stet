@@ -97,7 +97,10 @@ proof fn rulings_leave_the_leaders(before: Revision, after: Revision, group: Gro
     }
   }
 
-  claim every name: Name { is_eligible(before, group, name) == is_eligible(after, group, name) }
+  claim every name: Name {
+    is_eligible(before, group, name) == is_eligible(after, group, name)
+  }
+
   claim every name: Name { leads(before, group, name) == leads(after, group, name) }
 
   // The genus has the same leaders and the same rulings on them, and so the same name.
@@ -117,6 +120,9 @@ proof fn rulings_leave_the_leaders(before: Revision, after: Revision, group: Gro
 proof fn same_genus_same_leaders(before: Revision, after: Revision, group: Group) {
   require before.names == after.names and before.specimens == after.specimens
   require naming.genus_above(before, group) == naming.genus_above(after, group)
-  claim every name: Name { is_eligible(before, group, name) == is_eligible(after, group, name) }
+  claim every name: Name {
+    is_eligible(before, group, name) == is_eligible(after, group, name)
+  }
+
   claim every name: Name { leads(before, group, name) == leads(after, group, name) }
 }
