@@ -55,7 +55,7 @@ pub fn is_blank(cell: Str) -> Bool { unicode.trim(cell).is_empty() }
 
 pub fn read(text: Str) -> Table {
   separator = separator_in(text)
-  all_lines = lines_in(text, separator) catch error {
+  all_lines = lines_in(prepared(text, separator), separator) catch error {
     fail Unreadable.malformed(error.line, error.kind)
   }
 
@@ -101,9 +101,7 @@ fn Line.has_line_break(self) -> Bool { @cells.any(it => it.has('\n') or it.has('
 
 // All the rows, or only as far as the first that isn't blank.
 fn lines_in(text: Str, separator: Separator, only_to_top: Bool = false) -> List<Line> {
-  is_tabbed = separator == '\t' and text.has('\t')
-  repaired =
-    csv.repair(if is_tabbed { with_lone_quotes_kept(text) } else { text }, separator, leniency)
+  repaired = csv.repair(text, separator, leniency)
   var reader = csv.reader(repaired, separator), lines = List<Line>()
   while reader.next() {
     lines.push(Line { number: reader.row_number, cells: reader.row })
@@ -111,6 +109,18 @@ fn lines_in(text: Str, separator: Separator, only_to_top: Bool = false) -> List<
   }
 
   lines
+}
+
+fn titles_in(text: Str, separator: Separator) -> List<Text> {
+  lines = lines_in(text, separator, only_to_top: true) catch _ { return [] }
+  lines.last()?.cells else []
+}
+
+// Lone quotes are only kept where tabs separate the cells, which they don't in a single column.
+fn prepared(text: Str, separator: Separator) -> Text {
+  if separator != '\t' { return text }
+  kept = with_lone_quotes_kept(text)
+  if titles_in(kept, separator).size > 1 { kept } else { text }
 }
 
 // A quote that isn't closed before the next tab is an ordinary character, such as a ditto mark.
@@ -153,9 +163,9 @@ fn separator_in(text: Str) -> Separator {
 
 // How many columns would be read, if the cells were split at this separator.
 fn headings_found(text: Str, separator: Separator) -> Int {
-  top = (lines_in(text, separator, only_to_top: true) catch _ { return 0 }).last() else return 0
-  subject = subject_of(top.cells) else return 0
-  top.cells.count(title => heading_of(title, subject) is not none)
+  titles = titles_in(prepared(text, separator), separator)
+  subject = subject_of(titles) else return 0
+  titles.count(title => heading_of(title, subject) is not none)
 }
 
 fn subject_of(titles: [Text]) -> Subject? {

@@ -150,3 +150,7 @@ test "a cell of several lines is named in the headings, or in a row that's other
   expect read("label,\"notes\nHale 1,x\nHale 2,\"\nHale 3").multiline_rows == [1]
   expect read("\nlabel\nHale 1\n\"\n\"\n\"Hale\r\n2\"").multiline_rows == [3, 4]
 }
+
+test "a table of one column has no tabs between its cells, so it may have one in quotes" {
+  expect sheets_in("label\n\"Hale\t1\"\nHale 2") == [(2, "Hale\t1", ""), (3, "Hale 2", "")]
+}
