@@ -40,6 +40,7 @@ This is far simpler than the real Code of nomenclature. These were our choices, 
 - A published pairing competes by its own date, so enter the name that it was based on too.
 - Epithets keep their endings in any genus, and there are no other ranks.
 - No two names share a spelling, and no two specimens a label. Labels count as the same if they differ only in capitals, extra spaces, invisible characters or how an accent was typed. A type's label can be corrected, but a type can't be deleted before its names. A group goes when its last sheet leaves.
+- Any kind of space between a name's words counts as a space, in a form or a table, even one with no width. A label or an author with nothing visible is missing, and is refused as an empty one is. A saved revision that has one still opens, and its downloads still import unchanged, but the form won't save that sheet or name until the gap is filled.
 - If another tab has changed the name, the sheets or the folder jobs that a decision is about, the decision is refused and the page says so. A form keeps what you typed, but has to be opened again if its own name or sheet has changed.
 - If two tabs save at once, one's change is kept, and the top of every tab names the change that wasn't. That notice outlasts a reload and later changes, until it's dismissed. The page doesn't make the change again for you.
 - A sheet stays in its present folder until its species has a name. A folder's label keeps the capitals that you type, unless it's made of a genus and an epithet that have been entered. Editing anything else on a sheet leaves that label alone.
@@ -153,7 +154,7 @@ A preview has a list of the rows, and the whole revision that the import would l
 
 ## What's only tested
 
-- Reading and printing dates, and which typed spellings are accepted.
+- Reading and printing dates, and which typed spellings and labels are accepted. Every space and invisible character in Unicode's lists is tried.
 - The few lines that say whether a sheet is in a group, which sheets a move carries, whether a name is a genus's, whether two labels read alike, and whether a label or a spelling is well formed. The claims use them as definitions.
 - That every group is listed once, that each synonym is under its accepted name, why a name is unplaced, the totals, the list of new pairings, and which names a forecast mentions. These are compared with a separate, plain model after each step of random sessions, which have years, months and days, every kind of move, choices and corrections. So are the sentence and the number for a respelled genus and for its Undo, and which other names are mentioned then.
 - That more than three groups with no type are counted and not listed, and which pair a refused respelling names, by examples.

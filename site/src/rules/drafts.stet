@@ -49,27 +49,47 @@ pub fn NameDraft.for_taxon(revision: Revision, taxon: Taxon, year: Int) -> NameD
   }
 }
 
-pub fn NameDraft.parsed_spelling(self) -> Spelling? { Spelling.parse(unicode.trim(@spelling)) }
+const blank_braille = '\u{2800}'
+
+// Whether there's nothing in it to see.
+pub fn is_missing(typed: Str) -> Bool {
+  typed.char_list().all(letter => {
+    letter.is_space()
+      or unicode.is_default_ignorable(letter)
+      or unicode.category(letter) is :control | :format
+      or letter == blank_braille
+  })
+}
+
+// An old save may have a label with nothing to see. Only that very text stands for it, and not
+// every missing label, though they all read alike.
+pub fn can_stand_for(label: Str, specimen: Specimen) -> Bool {
+  not is_missing(label) or specimen.sheet.label == label
+}
+
+pub fn NameDraft.parsed_spelling(self) -> Spelling? { Spelling.parse(@spelling) }
 
 pub fn NameDraft.citation(self) -> Citation {
   claim if succeeds { result.spelling.is_well_formed() }
 
   spelling = @parsed_spelling() else fail Mistake.bad_spelling
   author = unicode.trim(@author)
-  if author.is_empty() { fail Mistake.no_author }
+  if is_missing(author) { fail Mistake.no_author }
   date = dates.parse(unicode.trim(@date)) else fail Mistake.bad_date
   Citation { spelling, author, date, standing: @standing }
 }
 
 pub fn NameDraft.type_in(self, revision: Revision) -> Specimen {
-  revision.labeled(unicode.trim(@type_label)) else fail Mistake.no_such_type
+  label = unicode.trim(@type_label)
+  found = revision.labeled(label) else fail Mistake.no_such_type
+  if can_stand_for(label, found) { found } else { fail Mistake.no_such_type }
 }
 
 pub fn tidied(typed: Sheet, revision: Revision) -> Sheet {
   claim if succeeds { result.is_labeled() }
 
   label = unicode.trim(typed.label)
-  if label.is_empty() { fail Mistake.no_label }
+  if is_missing(label) { fail Mistake.no_label }
   Sheet {
     ..typed,
     label,
@@ -88,11 +108,11 @@ pub fn corrected(was: Sheet, typed: Sheet, revision: Revision) -> Sheet {
 
 // A folder that's labeled with a name gets that name's capitals. Only the entered genera and
 // epithets count, since "Loan NY" has the shape of a name too.
-fn tidied_folder(typed: Str, revision: Revision) -> Text {
+pub fn tidied_folder(typed: Str, revision: Revision) -> Text {
   folder = unicode.words(typed).join(" ")
   spelling = Spelling.parse(folder) else return folder
   is_a_name = revision.names.any(it => it.spelling.genus == spelling.genus)
     and (spelling.epithet is none
       or revision.names.any(it => it.spelling.epithet == spelling.epithet))
-  if is_a_name { spelling.text() } else { folder }
+  if is_a_name and spelling.text().equals_no_case_ascii(folder) { spelling.text() } else { folder }
 }

@@ -4,7 +4,10 @@ import ./helpers { citation, named, sheet_id, species_of, split, transferred }
 
 test "any sheet that the form accepts can be saved, read back and made a type" (typed: Sheet) {
   sheet = tidied(typed, Revision()) catch _ {
-    expect unicode.trim(typed.label) == ""
+    expect typed.label.char_list().all(it => {
+      it is ' ' | '\u{2800}' or not unicode.is_printable(it) or unicode.is_default_ignorable(it)
+    })
+
     return
   }
 

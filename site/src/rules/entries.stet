@@ -111,14 +111,17 @@ fn repeated_rows(source: Table, labels: LabelIndex) -> Map<Int, Int> {
 }
 
 fn topic(row: Row, subject: Subject, labels: LabelIndex) -> Topic? {
-  if subject == :names { return :name(try Spelling.parse(typed(row.cell(:name)))) }
-  label = unicode.trim(row.cell(:label))
-  if label.is_empty() { return none }
-  if labels.find(label) is some(found) {
-    :entered_sheet(found.id)
-  } else {
-    :new_sheet(label_key(label))
-  }
+  if subject == :names { return :name(try Spelling.parse(row.cell(:name))) }
+  label = row.cell(:label)
+  if sheet_in(label, labels) is some(found) { return :entered_sheet(found.id) }
+  if drafts.is_missing(label) { none } else { :new_sheet(label_key(label)) }
+}
+
+// The entered sheet whose label is in this cell.
+fn sheet_in(cell: Str, labels: LabelIndex) -> Specimen? {
+  label = unicode.trim(cell)
+  found = try labels.find(label)
+  if drafts.can_stand_for(label, found) { found } else { none }
 }
 
 fn judge_row(revision: Revision, labels: LabelIndex, subject: Subject, row: Row) -> Verdict {
@@ -135,39 +138,42 @@ fn judge_row(revision: Revision, labels: LabelIndex, subject: Subject, row: Row)
 
 fn judge_specimen(revision: Revision, labels: LabelIndex, row: Row) -> Verdict {
   (locality, folder) = (row.cell(:locality), row.cell(:folder))
-  written = Sheet { label: typed(row.cell(:label)), locality: typed(locality), folder }
-  sheet = drafts.tidied(written, revision)
-  was = labels.find(unicode.trim(row.cell(:label)))
-    else return :new_sheet(sheet, Spelling.parse(typed(row.cell(:species))))
+  was = sheet_in(row.cell(:label), labels) else {
+    written = Sheet { label: typed(row.cell(:label)), locality: typed(locality), folder }
+    return :new_sheet(drafts.tidied(written, revision), Spelling.parse(row.cell(:species)))
+  }
 
   now = Sheet {
     ..was.sheet,
     locality: if leaves(locality, was.sheet.locality) {
       was.sheet.locality
     } else {
-      sheet.locality
+      typed(locality)
     },
-    folder: if leaves(folder, was.sheet.folder) { was.sheet.folder } else { sheet.folder },
+    folder: if leaves(folder, was.sheet.folder) {
+      was.sheet.folder
+    } else {
+      drafts.tidied_folder(folder, revision)
+    },
   }
 
   if now == was.sheet { :unchanged } else { :corrected_sheet(was, now) }
 }
 
 fn judge_name(revision: Revision, labels: LabelIndex, row: Row) -> Verdict {
-  spelling = Spelling.parse(typed(row.cell(:name))) else fail Mistake.bad_spelling
+  spelling = Spelling.parse(row.cell(:name)) else fail Mistake.bad_spelling
   type_label = unicode.trim(row.cell(:type))
-  given_type = if type_label.is_empty() { none } else { labels.find(type_label)?.id }
+  given_type = sheet_in(type_label, labels)?.id
+  has_type = given_type is not none or not drafts.is_missing(type_label)
   was = revision.spelled(spelling) else {
     draft = filled_in(NameDraft { spelling: spelling.text() }, row) else return :bad(:bad_standing)
     citation = draft.citation()
-    if type_label.is_empty() { return :bad(:no_type) }
+    if not has_type { return :bad(:no_type) }
     return :new_name(citation, given_type else return :bad(:unknown_type(type_label)))
   }
 
   entered = NameDraft.of_name(revision, was)
-  if not type_label.is_empty() and given_type != was.type_specimen {
-    return :bad(:other_type(entered.type_label))
-  }
+  if has_type and given_type != was.type_specimen { return :bad(:other_type(entered.type_label)) }
 
   draft = filled_in(entered, row) else return :bad(:bad_standing)
   if draft == entered { return :unchanged }
