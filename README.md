@@ -13,7 +13,7 @@ It's written in Stet, whose pages are experimental, and has only been tried in C
 
 - **Drag a sheet** onto a species, or onto a genus to start a new species. A sheet with a red tag is a type, and carries that name. Click several sheets to drag them together.
 - **Drag a species or a genus** by its heading, to lump it or transfer it. Before you let go, a card says what the drop would do to the names.
-- The foot of the page says what each change did to the names. Where more than three species are left with no type, one sentence gives their number, and likewise for genera. A drag's card and an import's preview do the same.
+- The foot of the page says what each change did to the names, with one exception under "Limits". Where more than three species are left with no type, one sentence gives their number, and likewise for genera. A drag's card and an import's preview do the same.
 - Every move is also in a menu, and the last 200 changes can be undone, until you leave the page or make a change in another tab.
 - **Checklist, Pairings and Folders** follow each move. **File** downloads all three as a report, saves or opens a revision, or starts an empty one.
 - **File** also imports a table of specimens or names from a spreadsheet, and downloads both as tables.
@@ -57,7 +57,7 @@ When a genus's name is corrected to another single word, every entered species n
 - Afterwards, one sentence gives the old word, the new word and that number. A name isn't reported as gone or as newly accepted just for being respelled.
 - Correcting a species' name, turning a genus's name into a species' name, and importing a table respell no other name.
 
-These were our choices, and are open to question too.
+These were our choices, and the owner has let them stand.
 
 - If a respelled species name would be one that's already entered, the whole correction is refused, and the form names the first such pair. The two are never merged, even if they have the same type.
 - Undo and Redo report a respelling in the same one sentence.
@@ -92,6 +92,17 @@ These were our choices, and are open to question too.
 
 - **Quotes in a table.** Two stray quotes with no tab between them can't be told from a cell of several lines, so the rows that they span become one. That happens to ditto marks between commas or semicolons, in a table of one column, and where one ends a row and another begins the next. Unless the table is refused, the preview names that row, but still lets you import it. Between tabs, no cell can have a tab in it. Without tabs, a quote that's never closed is refused.
 - **Two tabs.** The browser has no lock on its storage, so two changes can't both be kept if the second is made before its tab has heard of the first. With 2,000 sheets and 1,301 names, one was named as not kept at up to 0.1 seconds apart, and both were kept from 0.15 seconds. A tab that's still busy with its last change hears later. No moment was found in which a loss goes unnamed. It would if the other tab still ran an older version of the page, if storage had no room for the change's name, or for all but the last 50 changes of one such clash.
+- **The foot of the page.** A new pairing that only changes its basis, and so its author and type, shows in **Pairings** but not at the foot.
+
+The owner has let these stand too.
+
+- Any two words in a `species` cell count as a species, so "Velmora indet" makes one, and "not determined" starts a genus. "Velmora aurea Ashby" leaves its sheet unsorted. The preview only gives counts.
+- Importing sheets of one species in two batches, before its names, makes two genera with a species each.
+- If two tables are pasted one under the other, the second row of headings is read as a row, and becomes a sheet called "label".
+- A published pairing competes by its own date, and nothing says when the name that it's based on is missing.
+- A genus that's typed with its author, as "Velmora Ashby", is entered as the species Velmora ashby.
+- A date far in the future, such as 2843, is accepted.
+- A file with two labels that the forms take for one, such as "Émile 1" and "émile 1", opens without a word.
 
 ## What's proved
 

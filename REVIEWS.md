@@ -1,5 +1,7 @@
 # Reviews
 
+These are kept as they were written. Bugs 1 to 4 have since been fixed, as has the no-break space. Bug 5, and the other points for the owner, are under "Limits" in README.md.
+
 ## 8 January 2027, of 33dbf00
 
 Two bugs, both seen in the built page in Chromium. Neither is in the rules for names or in correcting a genus.
