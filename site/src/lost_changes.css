@@ -7,4 +7,4 @@
 }
 
 ul, li { margin: 0 }
-button { flex: none }
+button { flex: none; align-self: start }
