@@ -18,7 +18,7 @@ pub fn Save.has_lost(self, change: Text) -> Bool {
 }
 
 pub fn Save.followed_by(self, change: Text, revision: Revision) -> Save {
-  claim result.revision.value == revision and not result.has_lost(change)
+  claim result.revision.value == revision and result.changes.has(change)
 
   // No change that was lost is passed off as kept.
   claim every other: Text {
