@@ -91,7 +91,7 @@ These were our choices, and are open to question too.
 ## Limits
 
 - **Quotes in a table.** Two stray quotes with no tab between them can't be told from a cell of several lines, so the rows that they span become one. That happens to ditto marks between commas or semicolons, in a table of one column, and where one ends a row and another begins the next. Unless the table is refused, the preview names that row, but still lets you import it. Between tabs, no cell can have a tab in it. Without tabs, a quote that's never closed is refused.
-- **Two tabs.** The browser has no lock on its storage, so two changes can't both be kept if the second is made before its tab has heard of the first. With 2,000 sheets and 1,301 names, one was named as not kept at up to 0.1 seconds apart, and both were kept from 0.15 seconds. A tab that's still busy with its last change hears later. No moment was found in which a loss goes unnamed. It would if the other tab still ran an older version of the page, if storage had no room for the change's name, or for all but the last 50 changes of one such clash.
+- **Two tabs.** The browser has no lock on its storage, so two changes can't both be kept if the second is made before its tab has heard of the first. With 2,000 sheets and 1,301 names, one was named as not kept at up to 0.1 seconds apart, and both were kept from 0.15 seconds. A tab also hears nothing while it's busy with its own last change, which takes up to ten seconds at that size, so a click made meanwhile can clash too. No moment was found in which a loss goes unnamed. One would if the other tab still ran an older version of the page, or if storage had no room for the change's name. Of one tab's changes in a clash, only the last 50 are named.
 - **The foot of the page.** A new pairing that only changes its basis, and so its author and type, shows in **Pairings** but not at the foot.
 
 The owner has let these stand too.
