@@ -121,8 +121,7 @@ pub fn redo() {
 fn catch_up() { @saved.read_again() }
 
 fn show(decision: Str, next: Revision) {
-  // The effects can take seconds to work out, and no other tab knows of the change until it's
-  // saved.
+  // It's saved first, so that other tabs know of it while its effects take seconds to work out.
   before = copy @revision
   save(decision, next)
   @news = News { decision, effects: effects.between(before, next) }
