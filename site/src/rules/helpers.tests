@@ -1,13 +1,17 @@
 // Short ways to build a revision in a test, by labels and spellings in place of ids.
 import ./dates
+import ./imports { Preview }
 import ./moves { Load, Move, Target }
 import ./names { Citation, Name, Spelling, Standing }
 import ./revision { Revision }
 import ./specimens { Group, Place, Sheet, SpecimenId }
+import ./spreadsheet
+
+fn parsed(spelling: Str) -> Spelling { Spelling.parse(spelling) else panic("that isn't a name") }
 
 pub fn citation(spelling: Str, date: Str, standing: Standing = :ordinary) -> Citation {
   Citation {
-    spelling: Spelling.parse(spelling) else panic("that isn't a name"),
+    spelling: parsed(spelling),
     author: "Ashby",
     date: dates.parse(date) else panic("that isn't a date"),
     standing,
@@ -67,27 +71,39 @@ pub fn split(revision: Revision, labels: [Str]) -> Revision {
   moved(revision, sheets(revision, labels), :into(genus_of(revision, labels[0])))
 }
 
-pub fn marked(take revision: Revision, spelling: Str, standing: Standing) -> Revision {
+// Corrects what `amend` changes about a name, and nothing else.
+fn corrected(take revision: Revision, spelling: Str, amend: fn(edit Citation)) -> Revision {
   name = named(revision, spelling)
-  revision.correct_name(name.id, Citation {
+  var cited = Citation {
     spelling: name.spelling,
     author: name.author,
     date: name.date,
-    standing,
-  })
+    standing: name.standing,
+  }
 
+  amend(edit cited)
+  revision.correct_name(name.id, cited)
   revision
 }
 
-// Corrects a name's spelling, and nothing else about it.
-pub fn respelled(take revision: Revision, was: Str, now: Str) -> Revision {
-  name = named(revision, was)
-  revision.correct_name(name.id, Citation {
-    spelling: Spelling.parse(now) else panic("that isn't a name"),
-    author: name.author,
-    date: name.date,
-    standing: name.standing,
-  })
+pub fn marked(take revision: Revision, spelling: Str, standing: Standing) -> Revision {
+  corrected(revision, spelling, it => it.standing = standing)
+}
 
-  revision
+pub fn respelled(take revision: Revision, was: Str, now: Str) -> Revision {
+  corrected(revision, was, it => it.spelling = parsed(now))
+}
+
+pub fn previewed(revision: Revision, lines: [Str]) -> Preview {
+  imports.preview(revision, spreadsheet.read(lines.join("\n")))
+}
+
+pub fn imported(revision: Revision, lines: [Str]) -> Revision {
+  previewed(revision, lines).after else panic("that table has a bad row")
+}
+
+// Importing this table would leave every row, and the revision, as it is.
+pub fn expect_no_change(revision: Revision, text: Str) {
+  it = previewed(revision, [text])
+  expect it.unchanged() == it.entries.size and it.after == revision
 }

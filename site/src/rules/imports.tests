@@ -1,18 +1,12 @@
 import ./example { lanternworts }
 import ./folders
-import ./helpers { genus_of, lumped, moved, named, sheets, species_of, transferred }
+import ./helpers {
+  genus_of, imported, lumped, moved, named, previewed, sheets, species_of, transferred,
+}
 import ./naming
 import ./status { status }
 import ./taxa
 import ./specimens
-
-fn previewed(revision: Revision, rows: [Str]) -> Preview {
-  preview(revision, spreadsheet.read(rows.join("\n")))
-}
-
-fn imported(revision: Revision, rows: [Str]) -> Revision {
-  previewed(revision, rows).after else panic("that table has a bad row")
-}
 
 // The rows that are added, corrected and unchanged, and the new sheets that are left unsorted.
 fn counts(it: Preview) -> (Int, Int, Int, Int) {

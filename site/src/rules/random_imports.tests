@@ -3,8 +3,7 @@
 import json
 import random
 import ./downloads
-import ./helpers { citation }
-import ./imports { Preview }
+import ./helpers { citation, expect_no_change, previewed }
 import ./model { PlainRow, World }
 import ./names { Citation }
 import ./revision { Revision }
@@ -15,15 +14,6 @@ import ./worlds { epithets, genus_words, random_name, random_world, revision_of 
 import ./dates
 import ./example
 
-fn previewed(revision: Revision, text: Str) -> Preview {
-  imports.preview(revision, spreadsheet.read(text))
-}
-
-fn expect_no_change(revision: Revision, text: Str) {
-  it = previewed(revision, text)
-  expect it.unchanged() == it.entries.size and it.after == revision
-}
-
 // All that the botanist can see of a revision, whatever its ids are.
 fn described(revision: Revision) -> List<Text> {
   groups =
@@ -33,7 +23,7 @@ fn described(revision: Revision) -> List<Text> {
 
 fn expect_import(before: World, text: Str, expected: World, added: Int, corrected: Int) {
   start = revision_of(before)
-  it = previewed(start, text)
+  it = previewed(start, [text])
   after = it.after else panic("no row is bad")
   expect described(after) == described(revision_of(expected))
   expect after.rulings == start.rulings
@@ -127,7 +117,7 @@ test "any cells are imported once, into a revision that can be saved" (
   rows: List<(Text, Text, Text)>,
 ) {
   text = spreadsheet.write(["label", "locality", "folder"], rows.map(it => [it.0, it.1, it.2]))
-  after = previewed(example.lanternworts(), text).after else return
+  after = previewed(example.lanternworts(), [text]).after else return
   expect json.try_decode<Revision>(json.encode(after)) == after
   expect_no_change(after, text)
 }

@@ -5,7 +5,7 @@ import unicode
 import ./downloads
 import ./drafts { Mistake, NameDraft }
 import ./example { lanternworts }
-import ./helpers { sheet_id, species_of }
+import ./helpers { expect_no_change, imported, previewed, sheet_id, species_of }
 import ./imports { Preview }
 import ./revision { Revision }
 import ./specimens { Sheet }
@@ -25,9 +25,8 @@ const spaces: List<Text> = characters("White_Space") + ["\u{200b}", "\u{feff}"]
 const unseen: List<Text> =
   spaces + ["Cc", "Cf", "Default_Ignorable_Code_Point"].flat_map(characters) + ["\u{2800}"]
 
-fn previewed(revision: Revision, headings: [Text], row: List<Text>) -> Preview {
-  imports.preview(revision, spreadsheet.read(spreadsheet.write(headings, [row])))
-}
+// A table of one row, with whatever quotes its cells need.
+fn one_row(headings: [Text], row: List<Text>) -> Text { spreadsheet.write(headings, [row]) }
 
 fn faults(it: Preview) -> List<Text> {
   it.entries.filter_map(entry => if entry.verdict is :bad(fault) { fault.message() } else { none })
@@ -39,9 +38,8 @@ test "any kind of space between a name's words is a space, in a form or a table"
   space = each(spaces)
   typed = "Velmora{each("", " ")}{space}aurea{each("", space)}"
   expect NameDraft { spelling: typed }.parsed_spelling()?.text() == "Velmora aurea"
-  expect previewed(lanternworts(), ["name"], [typed]).unchanged() == 1
-  after = previewed(lanternworts(), ["label", "species"], ["Roe 1", typed]).after
-    else panic("no row is bad")
+  expect previewed(lanternworts(), [one_row(["name"], [typed])]).unchanged() == 1
+  after = imported(lanternworts(), [one_row(["label", "species"], ["Roe 1", typed])])
   expect after.specimen(sheet_id(after, "Roe 1"))?.place is not none
   expect species_of(after, "Roe 1") == species_of(after, "Ashby 12")
 }
@@ -71,17 +69,17 @@ test "a label, a type or an author with nothing visible is refused as an empty o
     date: "1900",
   }.citation() fails Mistake.no_author
 
-  expect faults(previewed(it, ["label", "locality"], [blank, "Tor"])) == [Mistake.no_label.message]
-  expect faults(previewed(it, ["name", "author", "date", "type"], ["Arda", "Roe", "1900", blank]))
-    == ["Give the label of its type specimen."]
-  expect previewed(it, ["name", "type"], ["Velmora", blank]).unchanged() == 1
+  expect faults(previewed(it, [one_row(["label", "locality"], [blank, "Tor"])]))
+    == [Mistake.no_label.message]
+  expect faults(previewed(it, [
+    one_row(["name", "author", "date", "type"], ["Arda", "Roe", "1900", blank]),
+  ])) == ["Give the label of its type specimen."]
+  expect previewed(it, [one_row(["name", "type"], ["Velmora", blank])]).unchanged() == 1
 }
 
 test "a saved sheet with an invisible label can be a type, and its downloads change nothing" {
   it = json.decode<Revision>(json.encode(lanternworts()).replace("Ashby 12", "\u{200b}"))
   expect NameDraft { type_label: "\u{200b}" }.type_in(it) == it.specimens[0]
-  for text in [downloads.specimens_table(it), downloads.names_table(it)] {
-    found = imports.preview(it, spreadsheet.read(text))
-    expect found.unchanged() == found.entries.size and found.after == it
-  }
+  expect_no_change(it, downloads.specimens_table(it))
+  expect_no_change(it, downloads.names_table(it))
 }
