@@ -1,5 +1,5 @@
 import test_tabs { css, open_tab, role }
-import ./steps { lump }
+import ./steps { lump, unsorted }
 
 with test_tabs
 
@@ -22,7 +22,7 @@ test "a first visit shows the example, with its types tagged and its synonyms ex
     "= Quillaria obscura Pardoe, 1851 · yields to a protected name",
     "= Brumella nivalis Sayle, 1902 · published later",
   ]
-  expect tab.texts(css(".unsorted .collector")) == ["Fenn 1", "Okoro 402"]
+  expect unsorted(tab) == ["Fenn 1", "Okoro 402"]
   expect tab.texts(css(".tag")).join(" ")
     == "cordata aurea Velmora flavida serrata dentata montana rosea Quillaria elegans obscura montana nivalis Brumella"
 }

@@ -1,8 +1,7 @@
-import json
 import test_tabs { css, open_tab, role }
 import ./rules/example { lanternworts }
 import ./rules/helpers { marked, transferred }
-import ./steps { lump, move_sheets, pick }
+import ./steps { lump, move_sheets, pick, store }
 
 with test_tabs
 
@@ -52,7 +51,7 @@ test "the outline heads each group as the checklist does, whichever name is prot
   start = each(lanternworts(), transferred(lanternworts(), "Dray 3", "Ashby 12"))
   protected = each("Velmora rosea", "Quillaria rosea", "Brumella", "Velmora flavida")
   tab = open_tab("/")
-  tab.store(:unsent, "revision", json.encode(marked(start, protected, :protected)))
+  store(tab, marked(start, protected, :protected))
   expect tab.texts(css(".title :is(h2, h3)")).sorted()
     == tab.texts(css(".checklist li:not(.synonym, .unplaced)")).sorted()
 }

@@ -1,7 +1,10 @@
 import json
 import test_tabs { css, open_tab, role }
 import ./rules/helpers { joined }
-import ./steps { genus_titles, lump, move_sheets, name_over, pick, species_titles }
+import ./steps {
+  genus_titles, lump, move_sheets, name_over, pick, species_titles, store_text, stored_text,
+  unsorted,
+}
 
 with test_tabs
 
@@ -52,7 +55,7 @@ test "a revision outlasts a reload, and Undo can't erase another tab's work" {
   expect first.is_disabled("Undo")
   first.reload()
   expect name_over(first, "Merrow 90") == "Velmora serrata Lund, 1843"
-  expect first.texts(css(".unsorted .collector")) == ["Ito 88", "Fenn 1", "Okoro 402"]
+  expect unsorted(first) == ["Ito 88", "Fenn 1", "Okoro 402"]
 }
 
 test "Undo and Redo can't erase a save that this tab hasn't heard of yet" {
@@ -62,10 +65,10 @@ test "Undo and Redo can't erase a save that this tab hasn't heard of yet" {
   lump(tab, "Velmora serrata", "Velmora montana")
   if button == "Redo" { tab.click("Undo") }
   theirs = json.encode(joined(example.lanternworts(), "Fenn 1", "Dray 3"))
-  tab.store(:unsent, "revision", theirs, is_heard: false)
+  store_text(tab, theirs, is_heard: false)
   tab.click(button)
   expect name_over(tab, "Dray 3") == "Quillaria cordata (Fenn) comb. nov."
-  expect tab.stored(:unsent, "revision") == theirs
+  expect stored_text(tab) == theirs
 }
 
 test "a move builds on a save that this tab hasn't heard of yet" {
@@ -73,7 +76,7 @@ test "a move builds on a save that this tab hasn't heard of yet" {
   tab = open_tab("/")
   lump(tab, "Velmora serrata", "Velmora dentata")
   theirs = json.encode(joined(example.lanternworts(), "Fenn 1", "Dray 3"))
-  tab.store(:unsent, "revision", theirs, is_heard: false)
+  store_text(tab, theirs, is_heard: false)
   lump(tab, "Velmora montana", "Velmora aurea")
   expect name_over(tab, "Merrow 90") == "Velmora aurea Ashby, 1798"
   expect name_over(tab, "Dray 3") == "Quillaria cordata (Fenn) comb. nov."

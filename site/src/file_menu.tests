@@ -1,5 +1,7 @@
 import test_tabs { BrowserTab, css, open_tab, role }
-import ./steps { genus_titles, lump, move_sheets, name_over, pick }
+import ./steps {
+  fill_name, folder_jobs, genus_titles, lump, move_sheets, name_over, pick, start_empty, store_text,
+}
 
 with test_tabs
 
@@ -89,14 +91,14 @@ test "a damaged file or save is reported, and changes nothing" {
   expect tab.is_visible("That isn't a revision that this page saved, or it has been damaged.")
   tab.click("Cancel")
   expect tab.is_disabled("Undo")
-  tab.store(:unsent, "revision", "[")
+  store_text(tab, "[")
   expect tab.is_visible("Your saved revision couldn't be read, so this is the example.")
 }
 
 test "a save that repeats a label is refused, and is set aside before it's written over" {
   tab = open_tab("/")
   edited = json.encode(example.lanternworts()).replace("Merrow 77", "Ashby 12")
-  tab.store(:unsent, "revision", edited)
+  store_text(tab, edited)
   expect tab.is_visible("Your saved revision couldn't be read, so this is the example.")
   move_sheets(tab, ["Ito 88"], ["To Unsorted"])
   expect tab.stored(:unsent, "revision.unread") == edited
@@ -112,16 +114,13 @@ test "a save that can't be read can still be downloaded, whatever is done next" 
   tab.press("escape")
 
   damaged = json.encode(example.lanternworts()).replace("Merrow 77", "Ashby 12")
-  tab.store(:unsent, "revision", damaged)
+  store_text(tab, damaged)
   sequel = each(Sequel.all)
   match sequel {
     :nothing | :reload => {}
     :move | :move_and_reload => lump(tab, "Velmora serrata", "Velmora montana")
     :move_in_another_tab => lump(open_tab("/"), "Velmora serrata", "Velmora montana")
-    :start_over => {
-      pick(tab, "File", ["Start an empty revision"])
-      tab.click("Start over")
-    }
+    :start_over => start_empty(tab)
   }
 
   if sequel is :reload | :move_and_reload { tab.reload() }
@@ -132,7 +131,7 @@ test "a save that can't be read can still be downloaded, whatever is done next" 
 test "the botanist's own work isn't called the example when a save goes bad" {
   tab = open_tab("/")
   lump(tab, "Velmora serrata", "Velmora montana")
-  tab.store(:unsent, "revision", "[")
+  store_text(tab, "[")
   expect name_over(tab, "Merrow 90") == "Velmora serrata Lund, 1843"
   expect tab.is_visible("Your saved revision couldn't be read, so this is the last one that could.")
 }
@@ -140,8 +139,7 @@ test "the botanist's own work isn't called the example when a save goes bad" {
 test "a revision can be built from nothing" {
   set_time_limit(120s)
   tab = open_tab("/")
-  pick(tab, "File", ["Start an empty revision"])
-  tab.click("Start over")
+  start_empty(tab)
   expect tab.is_visible("The checklist fills up as you enter names and group specimens.")
   tab.click("Add a specimen")
   tab.type("Collector and number", "Wren 1")
@@ -149,15 +147,13 @@ test "a revision can be built from nothing" {
   move_sheets(tab, ["Wren 1"], ["As a new genus"])
   for (rank, name) in [("genus", "Orsina"), ("species", "Orsina alba")] {
     tab.click("Name Unnamed {rank} (Wren 1)")
-    tab.type("Name", name)
-    tab.type("Author", "Wren")
-    tab.type("Date", "1999")
+    fill_name(tab, name, "Wren", "1999")
     tab.click("Save")
   }
 
   expect tab.texts(css(".checklist li")) == ["Orsina Wren, 1999", "Orsina alba Wren, 1999"]
   tab.click(role(:tab, "Folders 1"))
-  expect tab.texts(css(".jobs li")) == ["File Wren 1 in a new folder, “Orsina alba”."]
+  expect folder_jobs(tab) == ["File Wren 1 in a new folder, “Orsina alba”."]
   for _ in 0..5 { tab.click("Undo") }
   expect genus_titles(tab) == ["Velmora", "Quillaria"]
 }

@@ -1,5 +1,5 @@
 import test_tabs { BrowserTab, css, open_tab, role }
-import ./steps { move_sheets }
+import ./steps { folder_jobs, import_rows, move_sheets, open_sheet, start_empty }
 
 with test_tabs
 
@@ -13,7 +13,7 @@ fn revised() -> BrowserTab {
 
 test "the jobs are listed until they're marked as done" {
   tab = revised()
-  expect tab.texts(css(".jobs li")) == [
+  expect folder_jobs(tab) == [
     "Relabel “Quillaria rosea” as “Quillaria cordata”.",
     "Move Fenn 1 from “Velmora cordata” to “Quillaria cordata”.",
     "Take out “Velmora cordata”, which is now empty.",
@@ -23,7 +23,7 @@ test "the jobs are listed until they're marked as done" {
   expect tab.is_visible("There's nothing to relabel or move.")
   expect tab.texts(css(".waiting")) == ["Waiting for a name: Ito 145, Okoro 402"]
   tab.click("Undo")
-  expect tab.count(css(".jobs li")) == 3
+  expect folder_jobs(tab).size == 3
 }
 
 fn number(text: Str?) -> Int { text?.to_int() else panic("that isn't a number") }
@@ -58,8 +58,7 @@ test "each thread runs from its sheet's folder to its species" {
 // The sheets are entered before their names, so their folder keeps its capitals.
 fn filed_in_capitals() -> BrowserTab {
   tab = open_tab("/")
-  steps.pick(tab, "File", ["Start an empty revision"])
-  tab.click("Start over")
+  start_empty(tab)
   import_rows(tab, [
     "label\tfolder\tspecies",
     "Roe 1\tARDA ALBA\tArda alba",
@@ -76,21 +75,15 @@ fn filed_in_capitals() -> BrowserTab {
   tab
 }
 
-fn import_rows(tab: BrowserTab, rows: [Str]) {
-  steps.preview_pasted(tab, rows)
-  tab.click("Import")
-}
-
 test "a folder that has its name in other capitals is left alone, even after a sheet is edited" {
   set_time_limit(120s)
   tab = filed_in_capitals()
   jobs: List<Text> = ["Move Roe 2, Roe 3 from “ARDA ALBA” to a new folder, “Arda nana”."]
-  expect tab.texts(css(".jobs li")) == jobs
-  tab.click(role(:button, "Roe 1"))
-  tab.click("Edit…")
+  expect folder_jobs(tab) == jobs
+  open_sheet(tab, "Roe 1")
   tab.type("Locality", "Tor")
   tab.click("Save")
-  expect tab.texts(css(".jobs li")) == jobs
+  expect folder_jobs(tab) == jobs
 }
 
 test "sheets that are added to a folder in any capitals lie in that one folder" {
@@ -101,7 +94,7 @@ test "sheets that are added to a folder in any capitals lie in that one folder" 
     "Roe 4\tARDA ALBA\tArda alba",
     "Roe 5\tArda Alba\tArda nana",
   ])
-  expect tab.texts(css(".jobs li"))
+  expect folder_jobs(tab)
     == ["Move Roe 2, Roe 3, Roe 5 from “ARDA ALBA” to a new folder, “Arda nana”."]
   expect tab.texts(css("g.from text")) == ["ARDA ALBA"]
   expect tab.count(css("figure path.changes")) == 3

@@ -1,5 +1,5 @@
 import test_tabs { BrowserTab, css, open_tab }
-import ./steps { genus_titles, lump, name_over }
+import ./steps { fill_name, genus_titles, lump, name_over, open_name, open_new_name }
 
 with test_tabs
 
@@ -24,11 +24,8 @@ test "a genus's tie holds up its species, and a third name that overlaps asks af
   tab = open_tab("/")
   var offered: List<Text> = ["Choose Quillaria Dray, 1836"]
   for (name, sheet) in [("Orsina", "Ito 88"), ("Tarnia", "Varga 41")] {
-    tab.click(sheet)
-    tab.click("Make it a type…")
-    tab.type("Name", name)
-    tab.type("Author", "Wren")
-    tab.type("Date", "1836-05")
+    open_new_name(tab, sheet)
+    fill_name(tab, name, "Wren", "1836-05")
     tab.click("Save")
     offered.push("Choose {name} Wren, May 1836")
     expect tab.texts(css(`[aria-label="` + sheet + `"] .tag`)) == [name]
@@ -44,7 +41,7 @@ test "a genus's tie holds up its species, and a third name that overlaps asks af
 }
 
 fn redate(tab: BrowserTab, group: Str, name: Str, date: Str) {
-  steps.pick(tab, "Actions for {group}", ["Edit or protect a name", name])
+  open_name(tab, group, name)
   tab.type("Date", date)
   tab.click("Save")
 }

@@ -1,5 +1,5 @@
 import test_tabs { BrowserTab, css, open_blank_tab, open_tab, role, wait }
-import ./steps { genus_titles, name_over, species_titles }
+import ./steps { genus_titles, name_over, species_titles, unsorted }
 
 with test_tabs
 
@@ -55,7 +55,7 @@ test "selected sheets are dragged together, and an unselected one goes alone" {
   expect name_over(tab, "Ito 152") == "Unnamed species (Ito 145)"
   tab.click("Fenn 1")
   tab.drag("Okoro 402", "Merrow 90")
-  expect tab.texts(css(".unsorted .collector")) == ["Fenn 1"]
+  expect unsorted(tab) == ["Fenn 1"]
 }
 
 test "a species or a genus is dragged by its heading" {

@@ -2,7 +2,10 @@ import json
 import test_tabs { BrowserTab, css, open_tab, role }
 import ./rules/example { lanternworts }
 import ./rules/specimens { Sheet }
-import ./steps { genus_titles, name_over, pick, preview_pasted, species_titles }
+import ./steps {
+  genus_titles, name_over, open_new_sheet, open_sheet, pick, preview_pasted, species_titles,
+  start_empty, store, stored_text, unsorted,
+}
 
 with test_tabs
 
@@ -22,8 +25,7 @@ fn forecast(tab: BrowserTab) -> List<Text> { tab.texts(css(".foreseen li")) }
 test "a revision is built from two tables, each of which is one step of Undo" {
   set_time_limit(120s)
   tab = open_tab("/")
-  pick(tab, "File", ["Start an empty revision"])
-  tab.click("Start over")
+  start_empty(tab)
   preview_pasted(tab, [
     "Label,Barcode,Locality,Folder,Species",
     `Hale 1,001,"Tor, north side",Arda alba,Arda alba`,
@@ -53,7 +55,7 @@ test "a revision is built from two tables, each of which is one step of Undo" {
   expect species_titles(tab) == ["Arda vera", "Arda nana"]
   tab.click("Undo")
   expect species_titles(tab) == unnamed and tab.count(css(".tag")) == 0
-  expect tab.texts(css(".unsorted .collector")) == ["Hale 4"]
+  expect unsorted(tab) == ["Hale 4"]
 }
 
 test "pasted cells are counted, and are all unchanged the second time" {
@@ -103,8 +105,7 @@ test "four new species with no type get one sentence, and three get one each" {
     ),
   )
   tab = open_tab("/")
-  pick(tab, "File", ["Start an empty revision"])
-  tab.click("Start over")
+  start_empty(tab)
   rows = epithets.map(it => "{it} 1,Arda {it}\n{it} 2,Arda {it}")
   preview_pasted(tab, ["label,species", rows.join("\n")])
   expect forecast(tab) == expected
@@ -133,14 +134,14 @@ test "bad rows are listed, and nothing can be imported until they're mended" {
     "7 | Velmora rubra | Row 8 is for the same name.",
     "8 | velmora RUBRA | Row 7 is for the same name.",
   ]
-  expect tab.is_disabled("Import") and tab.stored(:unsent, "revision") is none
+  expect tab.is_disabled("Import") and stored_text(tab) is none
   tab.click("Back")
   expect tab.value("Cells from a spreadsheet") == rows.join("\n")
   tab.type("Cells from a spreadsheet", rows[..2].join("\n"))
   tab.click("Preview")
   expect not tab.is_disabled("Import")
   tab.click("Cancel")
-  expect tab.stored(:unsent, "revision") is none
+  expect stored_text(tab) is none
 }
 
 test "a correction's effect on the names is shown first" {
@@ -158,7 +159,7 @@ test "a correction's effect on the names is shown first" {
 test "the tables that were just downloaded change nothing" {
   set_time_limit(120s)
   tab = open_tab("/")
-  pick(tab, "Add", ["A specimen…"])
+  open_new_sheet(tab)
   tab.type("Collector and number", "Émile 1")
   tab.type("Locality", `=Tor, "north"`)
   tab.click("Save")
@@ -193,7 +194,7 @@ test "a table that can't be read is refused with the reason" {
   tab = open_tab("/")
   preview_file(tab, bytes)
   expect tab.texts(css("dialog .alert")) == [reason]
-  expect tab.count(css(".preview")) == 0 and tab.stored(:unsent, "revision") is none
+  expect tab.count(css(".preview")) == 0 and stored_text(tab) is none
 }
 
 test "after another tab's change, a fresh preview is shown in place of the import" {
@@ -202,12 +203,12 @@ test "after another tab's change, a fresh preview is shown in place of the impor
   preview_pasted(tab, ["label,locality", "Roe 1,Tor", "Roe 2,Tor"])
   var theirs = lanternworts()
   _ = theirs.add_specimen(Sheet { label: "Roe 1", locality: "Fell End" })
-  tab.store(:unsent, "revision", json.encode(theirs), is_heard: each(false, true))
+  store(tab, theirs, is_heard: each(false, true))
   tab.click("Import")
   expect tab.is_visible(stale_warning) and counts(tab) == ["1", "1", "0", "1"]
-  expect tab.stored(:unsent, "revision") == json.encode(theirs)
+  expect stored_text(tab) == json.encode(theirs)
   tab.click("Import")
-  expect tab.texts(css(".unsorted .collector")) == ["Fenn 1", "Okoro 402", "Roe 1", "Roe 2"]
+  expect unsorted(tab) == ["Fenn 1", "Okoro 402", "Roe 1", "Roe 2"]
   tab.click("Undo")
   expect steps.saved_revision(tab) == json.encode(theirs)
 }
@@ -227,12 +228,11 @@ test "two tabs that import at once both keep their rows" {
   preview_pasted(first, ["label", "Roe 1"])
   preview_pasted(second, ["label", "Roe 2"])
   for tab in [first, second, second] { tab.click("Import") }
-  expect first.texts(css(".unsorted .collector")) == ["Fenn 1", "Okoro 402", "Roe 1", "Roe 2"]
+  expect unsorted(first) == ["Fenn 1", "Okoro 402", "Roe 1", "Roe 2"]
 }
 
 fn locality_of(tab: BrowserTab, label: Str) -> Text {
-  tab.click(role(:button, label))
-  tab.click("Edit…")
+  open_sheet(tab, label)
   locality = tab.value("Locality")
   tab.click("Cancel")
   tab.click("Deselect")

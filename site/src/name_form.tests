@@ -1,15 +1,12 @@
 import json
 import test_tabs { BrowserTab, css, open_tab, role }
 import ./rules/example { lanternworts }
-import ./steps { lump, move_sheets, name_over, pick, respelling_notice }
+import ./steps {
+  fill_name, folder_jobs, lump, move_sheets, name_over, open_name, open_new_name, pick,
+  respelling_notice, stored_text,
+}
 
 with test_tabs
-
-fn fill(tab: BrowserTab, name: Str, author: Str, date: Str) {
-  tab.type("Name", name)
-  tab.type("Author", author)
-  tab.type("Date", date)
-}
 
 fn complaint(tab: BrowserTab) -> Text {
   tab.click("Save")
@@ -22,7 +19,7 @@ test "an unnamed species is named from one of its own sheets, which then carries
   move_sheets(tab, ["Ito 145", "Ito 152"], ["As a new species of", "Velmora"])
   tab.click("Name Unnamed species (Ito 145)")
   expect tab.value("Name") == "Velmora " and tab.value("Type specimen") == "Ito 145"
-  fill(tab, "velmora Lacustris", "Ito", "2027-01")
+  fill_name(tab, "velmora Lacustris", "Ito", "2027-01")
   tab.click("Save")
   expect name_over(tab, "Ito 152") == "Velmora lacustris Ito, Jan 2027"
   move_sheets(tab, ["Ito 145"], ["To Unsorted"])
@@ -33,9 +30,9 @@ test "each mistake is explained, and an abandoned form leaves nothing behind" {
   tab = open_tab("/")
   pick(tab, "Add", ["A name…"])
   expect complaint(tab).starts_with("Write one word for a genus")
-  fill(tab, "Velmora aurea", " ", "1900")
+  fill_name(tab, "Velmora aurea", " ", "1900")
   expect complaint(tab) == "Say who published the name."
-  fill(tab, "Velmora aurea", "Ito", "1900-02-30")
+  fill_name(tab, "Velmora aurea", "Ito", "1900-02-30")
   expect complaint(tab) == "Write the date as 1843, 1843-05 or 1843-05-21."
   tab.type("Date", "1900")
   expect complaint(tab) == "Choose one of your specimens as the type."
@@ -50,12 +47,12 @@ test "each mistake is explained, and an abandoned form leaves nothing behind" {
 
 test "a name can be protected or deleted, but not given another type" {
   tab = open_tab("/")
-  pick(tab, "Actions for Velmora aurea", ["Edit or protect a name", "Velmora flavida"])
+  open_name(tab, "Velmora aurea", "Velmora flavida")
   expect tab.is_visible("Its type is Merrow 77, and that can't be changed.")
   tab.type("Standing", "protected")
   tab.click("Save")
   expect name_over(tab, "Ashby 12") == "Velmora flavida Merrow, 1862 protected"
-  pick(tab, "Actions for Velmora flavida", ["Edit or protect a name", "Velmora flavida"])
+  open_name(tab, "Velmora flavida", "Velmora flavida")
   tab.click("Delete")
   expect steps.news(tab) == [
     "Delete Velmora flavida",
@@ -99,7 +96,7 @@ test "one correction respells a genus and its species, and one Undo takes it bac
   tab.click(role(:tab, "Pairings"))
   expect tab.has_text(css(".result"), "There are no new pairings.")
   tab.click(role(:tab, "Folders 3"))
-  expect tab.texts(css(".jobs li"))
+  expect folder_jobs(tab)
     == ["elegans", "montana", "rosea"].map(it => "Relabel “Quillaria {it}” as “Quilaria {it}”.")
   tab.click("Undo")
   expect steps.saved_revision(tab) == json.encode(lanternworts()) and tab.is_disabled("Undo")
@@ -171,14 +168,14 @@ test "correcting a species respells no other name" {
 test "the form only speaks of respelling while it has another single word" {
   set_time_limit(120s)
   tab = open_tab("/")
-  pick(tab, "Actions for Quillaria", ["Edit or protect a name", "Quillaria"])
+  open_name(tab, "Quillaria", "Quillaria")
   expect respelling_notice(tab) == ""
   for typed in [" QUILLARIA", "Quilaria alba", "Quilaria?", ""] {
     tab.type("Name", typed)
     expect respelling_notice(tab) == ""
   }
 
-  fill(tab, " quilaria ", "", "")
+  fill_name(tab, " quilaria ", "", "")
   expect respelling_notice(tab) == "4 species names will be respelled too."
 }
 
@@ -187,25 +184,24 @@ test "a respelling that would repeat a name is refused whole, and the form keeps
   tab = open_tab("/")
   retype(tab, "Velmora montana", "Quilaria montana")
   save_and_close(tab)
-  saved = tab.stored(:unsent, "revision")
-  pick(tab, "Actions for Quillaria", ["Edit or protect a name", "Quillaria"])
-  fill(tab, "Velmora", "Drey", "1837")
+  saved = stored_text(tab)
+  open_name(tab, "Quillaria", "Quillaria")
+  fill_name(tab, "Velmora", "Drey", "1837")
   expect complaint(tab) == "That name has already been entered."
   tab.type("Name", "Quilaria")
   expect complaint(tab)
     == "Quillaria montana would become Quilaria montana, which has already been entered. Correct or delete one of the two first."
   expect ["Name", "Author", "Date"].map(it => tab.value(it)) == ["Quilaria", "Drey", "1837"]
-  expect tab.stored(:unsent, "revision") == saved
+  expect stored_text(tab) == saved
 }
 
 test "a name that's typed with a no-break space is entered with an ordinary one" {
   set_time_limit(120s)
   tab = open_tab("/")
-  tab.click("Okoro 310")
-  tab.click("Make it a type…")
-  fill(tab, "Velmora\u{a0}nova", "Roe", "1900")
+  open_new_name(tab, "Okoro 310")
+  fill_name(tab, "Velmora\u{a0}nova", "Roe", "1900")
   tab.click("Save")
   expect steps.news(tab)
     == ["Enter Velmora nova", "Velmora nova becomes a synonym of Velmora aurea."]
-  expect tab.stored(:unsent, "revision")?.contains(`{"genus":"Velmora","epithet":"nova"}`) == true
+  expect stored_text(tab)?.contains(`{"genus":"Velmora","epithet":"nova"}`) == true
 }

@@ -7,20 +7,19 @@ import ./rules/helpers { citation, joined, lumped, marked, named, sheet_id }
 import ./rules/revision { Revision }
 import ./rules/saves { Save, most_listed }
 import ./rules/specimens { Sheet }
-import ./steps { lump, name_over, pick, respelling_notice }
+import ./steps {
+  add_sheet, fill_name, folder_jobs, lump, name_over, open_name, open_new_name, open_sheet,
+  respelling_notice, store, store_text, stored_text, unsorted,
+}
 
 with test_tabs
 
 const warning = "Another tab has changed that since you saw it. Look at it again first."
 
-fn edit_name(tab: BrowserTab, group: Str, name: Str) {
-  pick(tab, "Actions for {group}", ["Edit or protect a name", name])
-}
-
 test "a form that was left open doesn't take back another tab's protection of the name" {
   set_time_limit(120s)
   (first, second) = (open_tab("/"), open_tab("/"))
-  for tab in [first, second] { edit_name(tab, "Velmora aurea", "Velmora flavida") }
+  for tab in [first, second] { open_name(tab, "Velmora aurea", "Velmora flavida") }
 
   second.type("Standing", "protected")
   second.click("Save")
@@ -37,9 +36,9 @@ test "a form that was left open doesn't put its name on another name's type" {
   mine.add_name(citation("Velmora una", "1950"), sheet_id(mine, "Ito 88"))
   theirs.add_name(citation("Velmora altera", "1950"), sheet_id(theirs, "Sayle 8"))
   tab = open_tab("/")
-  tab.store(:unsent, "revision", json.encode(mine))
-  edit_name(tab, "Quillaria rosea", "Velmora una")
-  tab.store(:unsent, "revision", json.encode(theirs))
+  store(tab, mine)
+  open_name(tab, "Quillaria rosea", "Velmora una")
+  store(tab, theirs)
   tab.click("Save")
   expect tab.texts(css(`[aria-label="Sayle 8"] .tag`)) == ["altera"]
 }
@@ -48,14 +47,14 @@ test "a genus isn't respelled until the form has counted another tab's new speci
   set_time_limit(120s)
   is_heard = each(false, true)
   tab = open_tab("/")
-  edit_name(tab, "Quillaria", "Quillaria")
+  open_name(tab, "Quillaria", "Quillaria")
   tab.type("Name", "Quilaria")
   var theirs = lanternworts()
   theirs.add_name(citation("Quillaria nova", "1950"), sheet_id(theirs, "Ito 88"))
-  tab.store(:unsent, "revision", json.encode(theirs), is_heard: is_heard)
+  store(tab, theirs, is_heard: is_heard)
   if not is_heard {
     tab.click("Save")
-    expect tab.is_visible(warning) and tab.stored(:unsent, "revision") == json.encode(theirs)
+    expect tab.is_visible(warning) and stored_text(tab) == json.encode(theirs)
   }
 
   expect respelling_notice(tab) == "5 species names will be respelled too."
@@ -67,9 +66,9 @@ test "a genus isn't respelled until the form has counted another tab's new speci
 test "a respelling keeps one tab's edit of a species, and isn't taken back by another's" {
   set_time_limit(120s)
   (first, second, third) = (open_tab("/"), open_tab("/"), open_tab("/"))
-  edit_name(first, "Quillaria rosea", "Quillaria rosea")
-  edit_name(second, "Quillaria", "Quillaria")
-  edit_name(third, "Quillaria montana", "Quillaria montana")
+  open_name(first, "Quillaria rosea", "Quillaria rosea")
+  open_name(second, "Quillaria", "Quillaria")
+  open_name(third, "Quillaria montana", "Quillaria montana")
   second.type("Name", "Quilaria")
   for tab in [first, third] { tab.type("Author", "Drey") }
   for tab in [first, second, third] { tab.click("Save") }
@@ -84,10 +83,10 @@ test "folder jobs that were never shown aren't marked as done" {
   tab.click(role(:tab, "Folders"))
   lump(tab, "Velmora serrata", "Velmora montana")
   theirs = joined(lanternworts(), "Fenn 1", "Dray 3")
-  tab.store(:unsent, "revision", json.encode(theirs), is_heard: false)
+  store(tab, theirs, is_heard: false)
   tab.click("Mark all as done")
   expect tab.is_visible(warning)
-  expect tab.texts(css(".jobs li")).has("Relabel “Quillaria rosea” as “Quillaria cordata”.")
+  expect folder_jobs(tab).has("Relabel “Quillaria rosea” as “Quillaria cordata”.")
 }
 
 // Each thing that can be decided about a part of the revision, and the control that decides it.
@@ -113,22 +112,18 @@ fn Decision.start(self) -> Revision {
 
 // Goes as far as the last click.
 fn Decision.prepare(self, tab: BrowserTab, start: Revision) {
-  tab.store(:unsent, "revision", json.encode(start))
+  store(tab, start)
   match self {
     :enter_name => {
-      tab.click("Ito 88")
-      tab.click("Make it a type…")
-      tab.type("Name", "Orsina")
-      tab.type("Author", "Wren")
-      tab.type("Date", "1950")
+      open_new_name(tab, "Ito 88")
+      fill_name(tab, "Orsina", "Wren", "1950")
     }
     :correct_name | :delete_name => {
-      edit_name(tab, "Velmora aurea", "Velmora flavida")
+      open_name(tab, "Velmora aurea", "Velmora flavida")
       tab.type("Author", "Wren")
     }
     :correct_specimen | :delete_specimen => {
-      tab.click("Ito 88")
-      tab.click("Edit…")
+      open_sheet(tab, "Ito 88")
       tab.type("Locality", "Moor")
     }
     :move => {
@@ -144,7 +139,7 @@ fn Decision.prepare(self, tab: BrowserTab, start: Revision) {
 fn Decision.saved_after(self, theirs: Str, is_heard: Bool = false) -> Text? {
   tab = open_tab("/")
   @prepare(tab, @start())
-  tab.store(:unsent, "revision", theirs, is_heard: is_heard)
+  store_text(tab, theirs, is_heard: is_heard)
   tab.click(@control)
   steps.saved_revision(tab)
 }
@@ -192,7 +187,7 @@ test "every decision goes ahead beside another tab's work on something else" {
 // in separate browsers stand in for that, until `meet` tells each what the other has stored.
 fn busy_tabs(start: Revision) -> (BrowserTab, BrowserTab) {
   tabs = (open_tab("/", browser: "first"), open_tab("/", browser: "second"))
-  for tab in [tabs.0, tabs.1] { tab.store(:unsent, "revision", json.encode(start)) }
+  for tab in [tabs.0, tabs.1] { store(tab, start) }
   tabs
 }
 
@@ -201,12 +196,6 @@ fn meet(earlier: BrowserTab, later: BrowserTab) {
   for (from, to) in [(later, earlier), (earlier, later)] {
     for key in from.stored_keys(:unsent) { to.store(:unsent, key, from.stored(:unsent, key)) }
   }
-}
-
-fn add_sheet(tab: BrowserTab, label: Str) {
-  pick(tab, "Add", ["A specimen…"])
-  tab.type("Collector and number", label)
-  tab.click("Save")
 }
 
 fn named_as_lost(tab: BrowserTab) -> List<Text> { tab.texts(css(".lost li")) }
@@ -218,7 +207,7 @@ test "when two tabs save at once, both say which sheet wasn't kept, until that's
   add_sheet(second, "Two")
   meet(first, second)
   for tab in [first, second] {
-    expect tab.texts(css(".unsorted .collector")) == ["Two"]
+    expect unsorted(tab) == ["Two"]
     expect named_as_lost(tab) == ["Add One to Unsorted"]
   }
 
@@ -257,7 +246,7 @@ test "however many sheets each tab has added, each is either kept or named, and 
 
     meet(first, second)
     for tab in [first, second] {
-      kept = tab.texts(css(".unsorted .collector"))
+      kept = unsorted(tab)
       expect named_as_lost(tab)
         == labels.filter(it => not kept.has(it)).map(it => "Add {it} to Unsorted")
     }
@@ -272,7 +261,7 @@ test "tabs that take turns lose nothing, and aren't told that they have" {
   add_sheet(second, "Three")
   for button in ["Undo", "Redo", "Undo"] { second.click(button) }
   for tab in [first, second] {
-    expect tab.texts(css(".unsorted .collector")) == ["Fenn 1", "Okoro 402", "One", "Two"]
+    expect unsorted(tab) == ["Fenn 1", "Okoro 402", "One", "Two"]
     expect named_as_lost(tab) == []
   }
 }
@@ -281,7 +270,7 @@ test "old changes stop being listed without seeming lost, and a lost one is stil
   set_time_limit(120s)
   tab = open_tab("/")
   changes = List.filled_by(most_listed, at => "{at}")
-  tab.store(:unsent, "revision", json.encode(Save { revision: Flat(Revision()), changes }))
+  store_text(tab, json.encode(Save { revision: Flat(Revision()), changes }))
   for id in changes + ["lost"] { tab.store(:unsent, "revision.change.{id}", "Change {id}") }
   for label in ["One", "Two"] { add_sheet(tab, label) }
   tab.reload()
@@ -293,12 +282,12 @@ test "a save by an older version of the page is built on, and raises no alarm" {
   set_time_limit(120s)
   tab = open_tab("/")
   add_sheet(tab, "One")
-  var theirs = json.decode<Revision>(tab.stored(:unsent, "revision") else "")
+  var theirs = json.decode<Revision>(stored_text(tab) else "")
   _ = theirs.add_specimen(Sheet { label: "Two" })
-  tab.store(:unsent, "revision", json.encode(theirs))
+  store(tab, theirs)
   expect named_as_lost(tab) == []
   add_sheet(tab, "Three")
   tab.reload()
-  expect tab.texts(css(".unsorted .collector")) == ["Fenn 1", "Okoro 402", "One", "Two", "Three"]
+  expect unsorted(tab) == ["Fenn 1", "Okoro 402", "One", "Two", "Three"]
   expect named_as_lost(tab) == []
 }

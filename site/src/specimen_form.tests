@@ -1,13 +1,13 @@
 import json
 import test_tabs { css, open_tab, role }
 import ./rules/example { lanternworts }
-import ./steps { move_sheets, pick }
+import ./steps { add_sheet, move_sheets, open_new_sheet, open_sheet, store_text, unsorted }
 
 with test_tabs
 
 test "a new specimen arrives unsorted, and its folder counts however it was typed" {
   tab = open_tab("/")
-  pick(tab, "Add", ["A specimen…"])
+  open_new_sheet(tab)
   tab.click("Save")
   expect tab.is_visible("Give the specimen's collector and number.")
   tab.type("Folder", " velmora  Aurea")
@@ -16,7 +16,7 @@ test "a new specimen arrives unsorted, and its folder counts however it was type
   expect tab.is_visible("Another specimen has that collector and number.")
   tab.type("Collector and number", "Ito 89")
   tab.click("Save")
-  expect tab.texts(css(".unsorted .collector")) == ["Fenn 1", "Okoro 402", "Ito 89"]
+  expect unsorted(tab) == ["Fenn 1", "Okoro 402", "Ito 89"]
   move_sheets(tab, ["Ito 89"], ["Into a species", "Velmora aurea"])
   tab.click(role(:tab, "Folders"))
   expect tab.is_visible("There's nothing to relabel or move.")
@@ -24,14 +24,12 @@ test "a new specimen arrives unsorted, and its folder counts however it was type
 
 test "a type can be relabeled but not deleted, and any other sheet can go" {
   tab = open_tab("/")
-  tab.click("Fenn 1")
-  tab.click("Edit…")
+  open_sheet(tab, "Fenn 1")
   tab.click("Delete")
   expect tab.is_visible("This specimen is a type, so it has to stay for as long as its names do.")
   tab.type("Collector and number", "Fenn 7")
   tab.click("Save")
-  tab.click("Okoro 402")
-  tab.click("Edit…")
+  open_sheet(tab, "Okoro 402")
   tab.click("Delete")
   expect tab.texts(css(".unsorted :is(.collector, .tag)")) == ["Fenn 7", "cordata"]
 }
@@ -39,10 +37,7 @@ test "a type can be relabeled but not deleted, and any other sheet can go" {
 test "a form whose specimen another tab has deleted says so" {
   set_time_limit(120s)
   (first, second) = (open_tab("/"), open_tab("/"))
-  for tab in [first, second] {
-    tab.click("Okoro 402")
-    tab.click("Edit…")
-  }
+  for tab in [first, second] { open_sheet(tab, "Okoro 402") }
 
   second.click("Delete")
   first.click("Save")
@@ -51,17 +46,14 @@ test "a form whose specimen another tab has deleted says so" {
 
 test "a label isn't taken twice for the sake of a second space" {
   tab = open_tab("/")
-  pick(tab, "Add", ["A specimen…"])
-  tab.type("Collector and number", "Ito  88")
-  tab.click("Save")
+  add_sheet(tab, "Ito  88")
   expect tab.texts(css(".collector")).count(label => label == "Ito 88") == 1
   expect tab.is_visible("Another specimen has that collector and number.")
 }
 
 test "a folder that isn't labeled with a name keeps its capitals" {
   tab = open_tab("/")
-  tab.click("Okoro 402")
-  tab.click("Edit…")
+  open_sheet(tab, "Okoro 402")
   tab.type("Folder", "Loan NY")
   tab.press("enter")
   expect tab.attribute("Okoro 402", "data-tip")
@@ -71,12 +63,12 @@ test "a folder that isn't labeled with a name keeps its capitals" {
 test "a label that's a zero-width space is missing, though a saved revision may have one" {
   set_time_limit(120s)
   tab = open_tab("/")
-  pick(tab, "Add", ["A specimen…"])
+  open_new_sheet(tab)
   tab.paste("Collector and number", "\u{200b}")
   tab.click("Save")
   expect tab.is_visible("Give the specimen's collector and number.")
   tab.click("Cancel")
 
-  tab.store(:unsent, "revision", json.encode(lanternworts()).replace("Okoro 402", "\u{200b}"))
-  expect tab.count(css(".unsorted .collector")) == 2 and tab.count(css(".dock .alert")) == 0
+  store_text(tab, json.encode(lanternworts()).replace("Okoro 402", "\u{200b}"))
+  expect unsorted(tab).size == 2 and tab.count(css(".dock .alert")) == 0
 }

@@ -1,10 +1,9 @@
-import json
 import test_tabs { css, open_tab, role }
 import ./rules/helpers { citation, genus_of }
 import ./rules/moves { Move, Target }
 import ./rules/revision { Revision }
 import ./rules/specimens { Sheet }
-import ./steps { lump, preview_pasted }
+import ./steps { lump, open_in_chromium, open_name, preview_pasted, store }
 
 with test_tabs
 
@@ -29,12 +28,8 @@ fn monograph() -> Revision {
 
 test "a revision of 600 specimens can be worked on" {
   set_time_limit(240s)
-  tab = open_tab("/")
-
-  // Pointing moves the test to Chromium. The simulated browser would check every claim at every
-  // call, which takes minutes at this size.
-  tab.point_at(css("h1"), 5, 5)
-  tab.store(:unsent, "revision", json.encode(monograph()))
+  tab = open_in_chromium()
+  store(tab, monograph())
   lump(tab, "Genusaa oldab", "Genusaa oldaa")
   lump(tab, "Genusab", "Genusaa")
   expect tab.texts(css(".totals")) == ["305 names entered: 123 accepted, 182 synonyms, 0 unplaced"]
@@ -44,10 +39,9 @@ test "a revision of 600 specimens can be worked on" {
 
 test "a genus with 60 species names is respelled in one sentence" {
   set_time_limit(240s)
-  tab = open_tab("/")
-  tab.point_at(css("h1"), 5, 5)
-  tab.store(:unsent, "revision", json.encode(monograph()))
-  steps.pick(tab, "Actions for Genusab", ["Edit or protect a name", "Genusab"])
+  tab = open_in_chromium()
+  store(tab, monograph())
+  open_name(tab, "Genusab", "Genusab")
   tab.type("Name", "Arda")
   tab.click("Save")
   expect steps.news(tab)[1..] == ["Genusab is respelled Arda, along with 60 species names."]
@@ -56,8 +50,7 @@ test "a genus with 60 species names is respelled in one sentence" {
 
 test "a table of 2,000 specimens can be imported, and imported again" {
   set_time_limit(240s)
-  tab = open_tab("/")
-  tab.point_at(css("h1"), 5, 5)
+  tab = open_in_chromium()
   rows = List.filled_by(2000, at => "Émile {at}\tGenus{word(at % 10)} sp{word(at % 500)}")
   cells = "label\tspecies\n" + rows.join("\n")
   preview_pasted(tab, [cells])
