@@ -101,3 +101,33 @@ test "sheets that are added to a folder in any capitals lie in that one folder" 
   tab.click("Mark all as done")
   expect tab.is_visible("There's nothing to relabel or move.")
 }
+
+test "labels that differ in capitals, spaces and how their accents were typed are one folder" {
+  set_time_limit(120s)
+  tab = open_tab("/")
+  import_rows(tab, [
+    "label,folder,species",
+    "Roe 1,Pr\u{ea}t \u{e0} Li\u{e8}ge,Velmora aurea",
+    "Roe 2,PRE\u{302}T  A\u{300} LIE\u{300}GE,Velmora aurea",
+  ])
+  tab.click(role(:tab, "Folders 2"))
+  expect folder_jobs(tab) == [
+    "Move Roe 1, Roe 2 from “Prêt à Liège” to “Velmora aurea”.",
+    "Take out “Prêt à Liège”, which is now empty.",
+  ]
+}
+
+// README.md gives this as a limit.
+test "an invisible character makes another folder, and a cell that has only one isn't blank" {
+  set_time_limit(120s)
+  tab = open_tab("/")
+  import_rows(tab, [
+    "label,locality,folder",
+    "Okoro 310,,Velmora aurea\u{200b}",
+    "Ito 88,\u{200b},\u{200b}",
+  ])
+  expect tab.attribute("Ito 88", "data-tip")
+    == "Leaves heart, flowers pink. From \u{200b}. Filed under \u{200b}."
+  tab.click(css("[role=tab]", showing: "Folders"))
+  expect folder_jobs(tab).has("Take out “Velmora aurea\u{200b}”, which is now empty.")
+}

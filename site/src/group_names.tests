@@ -83,6 +83,19 @@ test "a third name doesn't overturn a choice, and the new answer settles all thr
   }
 }
 
+test "an answer that replaced an earlier choice outlasts reopening the tie" {
+  set_time_limit(240s)
+  tab = three_names_met()
+  tab.click("Choose Velmora serrata")
+  tab.click("Reopen the tie")
+  expect tab.texts(css(".tie button"))
+    == ["Choose Velmora serrata Lund, 1843", "Choose Velmora montana Merrow, Mar 1843"]
+  tab.click("Choose Velmora montana")
+  expect name_over(tab, "Lund 204") == "Velmora montana Merrow, Mar 1843"
+  steps.move_sheets(tab, ["Merrow 90"], ["As a new species of", "Velmora"])
+  expect name_over(tab, "Lund 204") == "Velmora serrata Lund, 1843" and tab.count(css(".tie")) == 0
+}
+
 test "a choice no longer holds up a name whose date has put it first" {
   set_time_limit(120s)
   tab = three_names_met()

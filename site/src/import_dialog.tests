@@ -305,3 +305,37 @@ test "a row whose label is a zero-width space is bad" {
     and notes(tab).last() == "Give the specimen's collector and number."
   expect tab.is_disabled("Import")
 }
+
+test "a soft hyphen is ignored in a label but spoils a name, where a zero-width space is a space" {
+  set_time_limit(120s)
+  tab = open_tab("/")
+  preview_pasted(tab, [
+    "label,locality,species",
+    "I\u{ad}to 88,Tor,",
+    "Roe 1,,Vel\u{ad}mora aurea",
+    "Roe 2,,Velmora\u{200b}aurea",
+  ])
+  expect counts(tab) == ["2", "1", "0", "1"]
+  tab.click("Import")
+  expect locality_of(tab, "Ito 88") == "Tor"
+  expect unsorted(tab) == ["Fenn 1", "Okoro 402", "Roe 1"]
+  expect name_over(tab, "Roe 2") == "Velmora aurea Ashby, 1798"
+}
+
+test "rows keep their numbers past blank rows, ditto marks and a cell of several lines" {
+  set_time_limit(120s)
+  tab = open_tab("/")
+  preview_pasted(tab, [
+    "\t",
+    "name\tauthor\tdate\ttype\tnotes",
+    "Velmora nova\tRoe\t1900\tOkoro 310\t\"see",
+    "below\"",
+    "",
+    "Velmora vera\t\"\t1901\tIto 145\t\"",
+    "Velmora mira\tRoe\t\"\tIto 152",
+  ])
+  expect notes(tab) == ["5", "Velmora mira", "Write the date as 1843, 1843-05 or 1843-05-21."]
+  expect tab.texts(css(".several-lines strong")) == ["Row 2 has a cell of several lines."]
+  expect counts(tab) == ["2", "0", "0"] and tab.texts(css(".ignored")) == ["Ignored columns: notes"]
+  expect tab.is_disabled("Import")
+}

@@ -8,8 +8,8 @@ import ./rules/revision { Revision }
 import ./rules/saves { Save, most_listed }
 import ./rules/specimens { Sheet }
 import ./steps {
-  add_sheet, fill_name, folder_jobs, lump, name_over, open_name, open_new_name, open_sheet,
-  respelling_notice, store, store_text, stored_text, unsorted,
+  add_sheet, fill_name, folder_jobs, import_rows, lump, name_over, open_name, open_new_name,
+  open_sheet, respelling_notice, store, store_text, stored_text, unsorted,
 }
 
 with test_tabs
@@ -75,6 +75,19 @@ test "a respelling keeps one tab's edit of a species, and isn't taken back by an
   expect third.is_visible(warning)
   expect name_over(first, "Dray 3") == "Quilaria rosea Drey, 1836"
   expect name_over(first, "Dray 27") == "Quilaria montana Dray, 1840"
+}
+
+test "another tab's change clears the selection and the foot of the page" {
+  set_time_limit(120s)
+  (first, second) = (open_tab("/"), open_tab("/"))
+  add_sheet(first, "Roe 1")
+  for label in ["Ito 88", "Varga 41"] { first.click(label) }
+  selected = css(".sheets [aria-pressed=true]")
+  expect first.count(selected) == 2
+  lump(second, "Velmora serrata", "Velmora montana")
+  expect name_over(first, "Merrow 90") == "Velmora serrata Lund, 1843"
+  expect first.count(selected) == 0
+  expect steps.news(first) == ["Drag a sheet, a species or a genus onto another group."]
 }
 
 test "folder jobs that were never shown aren't marked as done" {
@@ -218,6 +231,26 @@ test "when two tabs save at once, both say which sheet wasn't kept, until that's
   expect named_as_lost(second) == []
   second.reload()
   expect named_as_lost(second) == []
+}
+
+test "a lost Undo is named too, and a notice that's dismissed in one tab goes from the others" {
+  set_time_limit(120s)
+  (first, second) = busy_tabs(lanternworts())
+  lump(first, "Velmora serrata", "Velmora montana")
+  wait(1s)
+  first.click("Undo")
+  import_rows(second, ["label", "Roe 1"])
+  meet(first, second)
+  third = open_tab("/", browser: "second")
+  for tab in [first, second, third] {
+    expect tab.is_visible("These changes weren't kept.")
+    expect named_as_lost(tab) == ["Lump Velmora serrata with Velmora montana", "Undo"]
+  }
+
+  expect first.is_disabled("Undo") and first.is_disabled("Redo")
+  third.click("Dismiss")
+  expect named_as_lost(second) == [] and not second.is_disabled("Undo")
+  expect unsorted(second) == ["Fenn 1", "Okoro 402", "Roe 1"]
 }
 
 test "whatever was decided, it's named if another tab's save has taken its place" {

@@ -34,6 +34,19 @@ test "a type can be relabeled but not deleted, and any other sheet can go" {
   expect tab.texts(css(".unsorted :is(.collector, .tag)")) == ["Fenn 7", "cordata"]
 }
 
+test "a refused deletion keeps what was typed, which can still be saved" {
+  set_time_limit(120s)
+  tab = open_tab("/")
+  open_sheet(tab, "Ashby 12")
+  tab.type("Locality", "Tor")
+  tab.click("Delete")
+  expect tab.is_visible("This specimen is a type, so it has to stay for as long as its names do.")
+  expect tab.value("Locality") == "Tor"
+  tab.click("Save")
+  expect steps.news(tab) == ["Edit Ashby 12", "No name changes."]
+  expect tab.attribute("Ashby 12", "data-tip")?.contains(" From Tor. ") == true
+}
+
 test "a form whose specimen another tab has deleted says so" {
   set_time_limit(120s)
   (first, second) = (open_tab("/"), open_tab("/"))
