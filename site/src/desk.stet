@@ -3,19 +3,15 @@
 import format { Flat }
 import storage
 import extra/undo { History }
-import widgets/toasts
 import ./receipts
 import ./rules/effects { Effect }
 import ./rules/example
 import ./rules/folders
-import ./rules/imports { Preview }
-import ./rules/moves { Move }
-import ./rules/names { Name }
 import ./rules/premises { Premise }
 import ./rules/revision { Refusal, Revision }
 import ./rules/saves { Save }
-import ./rules/specimens { SpecimenId }
 import ./rules/taxa
+import ./selection
 
 pub const most_undo_steps = 200
 
@@ -26,7 +22,6 @@ pub data LostChange { key id: Text, decision: Text }
 
 pub var news: News? = none
 pub var lost: List<LostChange> = []
-pub var selection: List<SpecimenId> = []
 var history = History<Revision>.new(max_steps: most_undo_steps)
 var has_set_aside = set_aside() is not none
 
@@ -58,53 +53,6 @@ pub fn change(decision: Str, premise: Premise, make_change: fn(edit Revision) fa
   if next != @revision { show(decision, next) }
 }
 
-// For a decision that has no form to show a refusal in.
-fn change_or_warn(decision: Str, premise: Premise, make_change: fn(edit Revision)) {
-  change(decision, premise, make_change) catch refusal {
-    toasts.show(refusal.message(), kind: :warning)
-  }
-}
-
-pub fn open(other: Revision) {
-  change_or_warn("Open", :nothing, it => it = copy other)
-  @news = none
-}
-
-pub fn make(move: Move) {
-  first = copy @revision.specimens.first_where(it => move.load.carries(it))?.id else return
-  (decision, premise) = (effects.describe(@revision, move), premises.of_move(@revision, move))
-  change_or_warn(decision, premise, it => if it.after(move) is some(moved) { it = moved })
-
-  // The focus goes with the sheets, which also scrolls to where they've landed.
-  Window.focus("sheet-{Int(first)}")
-}
-
-pub fn settle_tie(chosen: Name, tied: [Name]) {
-  change_or_warn(
-    "Choose {chosen.spelling.text()}",
-    :names(tied),
-    it => it.settle_tie(chosen.id, tied.map(name => name.id)),
-  )
-}
-
-pub fn reopen_tie(tied: [Name]) {
-  change_or_warn("Reopen the tie", :names(tied), it => it.reopen_tie(tied.map(name => name.id)))
-}
-
-pub fn finish_jobs() {
-  change_or_warn("Mark the folders as done", :jobs(@jobs), it => it = folders.refiled(it))
-}
-
-// Fails if the revision is no longer the one that was previewed.
-pub fn carry_out(preview: Preview) {
-  after = preview.after else return
-  change(
-    "Import a table of {preview.subject.name}",
-    :everything(preview.before),
-    it => it = copy after,
-  )
-}
-
 pub fn undo() {
   catch_up()
   var earlier = copy @revision
@@ -117,6 +65,8 @@ pub fn redo() {
   if @history.redo(edit later) { show("Redo", later) }
 }
 
+pub fn clear_news() { @news = none }
+
 // Another tab may have saved something that this one hasn't yet heard of.
 fn catch_up() { @saved.read_again() }
 
@@ -125,7 +75,7 @@ fn show(decision: Str, next: Revision) {
   before = copy @revision
   save(decision, next)
   @news = News { decision, effects: effects.between(before, next) }
-  @selection = []
+  selection.clear()
   @has_set_aside = set_aside() is not none
 }
 
@@ -163,7 +113,7 @@ pub fn dismiss_lost() {
 fn forget_past() {
   @history.clear()
   @news = none
-  @selection = []
+  selection.clear()
   @has_set_aside = set_aside() is not none
   list_lost()
 }
@@ -176,14 +126,3 @@ pub fn unread_save() -> Text? {
 
 // The slot copies such a text here before it writes over it.
 fn set_aside() -> Text? { Storage.get(:unsent, "revision.unread") }
-
-pub fn toggle_selected(id: SpecimenId) {
-  if @selection.has(id) { @selection.retain(other => other != id) } else { @selection.push(id) }
-}
-
-// Dragging one selected sheet brings the others along.
-pub fn picked_up_with(id: SpecimenId) -> List<SpecimenId> {
-  if @selection.has(id) { @selection } else { [id] }
-}
-
-pub fn clear_selection() { @selection = [] }

@@ -5,6 +5,7 @@ import ./move_menus { SelectionMenu }
 import ./name_form
 import ./rules/drafts { NameDraft }
 import ./rules/effects { Effect }
+import ./selection
 import ./specimen_form
 
 pub view Dock() {
@@ -18,8 +19,8 @@ pub view Dock() {
         </span>
       </p>
     }
-    if not desk.selection.is_empty() { <Selection/> }
-    <div class="news" role="status" hidden={not desk.selection.is_empty()}>
+    if not selection.ids.is_empty() { <Selection/> }
+    <div class="news" role="status" hidden={not selection.ids.is_empty()}>
       if desk.news is some(news) {
         <strong>{news.decision}</strong>
         <Effects effects={news.effects}/>
@@ -35,9 +36,9 @@ pub view Dock() {
 
 view Selection() {
   <div class="selection row">
-    <strong>"{effects.load_title(desk.revision, :sheets(desk.selection))} selected"</strong>
+    <strong>"{effects.load_title(desk.revision, :sheets(selection.ids))} selected"</strong>
     <SelectionMenu/>
-    if desk.selection is [only] and desk.revision.specimen(only) is some(specimen) {
+    if selection.ids is [only] and desk.revision.specimen(only) is some(specimen) {
       <button class="small" on.click={specimen_form.correct(specimen)}>"Edit…"</button>
       <button
         class="small"
@@ -46,7 +47,7 @@ view Selection() {
         "Make it a type…"
       </button>
     }
-    <button class="ghost small end" on.click={desk.clear_selection()}>"Deselect"</button>
+    <button class="ghost small end" on.click={selection.clear()}>"Deselect"</button>
   </div>
 }
 

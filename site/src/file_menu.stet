@@ -6,6 +6,7 @@ import uploads
 import widgets/dialog
 import widgets/menus { Menu, MenuItem }
 import widgets/toasts
+import ./decisions
 import ./desk
 import ./import_dialog { ImportDialog }
 import ./rules/downloads
@@ -93,7 +94,7 @@ action open_first(files: List<File>) {
   text = await Files.read_text(files.first() else return)
   if not @is_choosing_file { return }
   if text is some(saved) and json.try_decode<Revision>(saved) is some(revision) {
-    desk.open(revision)
+    decisions.open(revision)
     @is_choosing_file = false
   } else {
     @problem = "That isn't a revision that this page saved, or it has been damaged."
@@ -104,6 +105,6 @@ action start_over(what: Text, revision: Revision) {
   skip if running
 
   if await dialog.confirm("{what}?", detail: undo_warning, accept: "Start over") {
-    desk.open(revision)
+    decisions.open(revision)
   }
 }

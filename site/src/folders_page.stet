@@ -1,4 +1,5 @@
 // The list of jobs for the cabinets, and a drawing of where every sheet goes.
+import ./decisions
 import ./desk
 import ./rules/folders
 import ./rules/threads { Bar }
@@ -17,7 +18,7 @@ pub view Folders() {
     <ol class="jobs">
       for at, job in desk.jobs key at { <li>{job.text()}</li> }
     </ol>
-    <button class="done" on.click={desk.finish_jobs()}>"Mark all as done"</button>
+    <button class="done" on.click={decisions.finish_jobs()}>"Mark all as done"</button>
   }
   if not @waiting.is_empty() {
     <p class="waiting"><strong>"Waiting for a name: "</strong> {folders.labels_of(@waiting)}</p>

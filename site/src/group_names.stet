@@ -1,4 +1,5 @@
 // What's said under a group's heading: why it has no name, any tie, and its other names.
+import ./decisions
 import ./desk
 import ./name_form
 import ./name_text { Cited }
@@ -29,7 +30,10 @@ pub view GroupNames(taxon: Taxon) {
       for name in @tied {
         <button
           aria-label="Choose {name.spelling.text()}"
-          on.click={desk.settle_tie(name, naming.answered_by(desk.revision, taxon.group, name))}
+          on.click={decisions.settle_tie(
+            name,
+            naming.answered_by(desk.revision, taxon.group, name),
+          )}
         >
           <span>"Choose " <Cited name={name}/></span>
         </button>
@@ -42,7 +46,7 @@ pub view GroupNames(taxon: Taxon) {
     </ul>
   }
   if @leaders.size > 1 and @tied.is_empty() {
-    <button class="link reopen" on.click={desk.reopen_tie(@leaders)}>"Reopen the tie"</button>
+    <button class="link reopen" on.click={decisions.reopen_tie(@leaders)}>"Reopen the tie"</button>
   }
 }
 

@@ -1,6 +1,7 @@
 // Dragging. Nothing changes until the drop, and meanwhile a card by the pointer says what would.
 import browser
 import extra/sortable/dragging
+import ./decisions
 import ./desk
 import ./rules/effects
 import ./rules/moves { Load, Move, Target }
@@ -74,7 +75,7 @@ fn target_under_pointer() -> Target? {
 
 fn drop() {
   aim()
-  if copy @move is some(move) { desk.make(move) }
+  if copy @move is some(move) { decisions.make(move) }
   let_go()
 }
 

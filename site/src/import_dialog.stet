@@ -3,6 +3,7 @@ import browser
 import uploads
 import widgets/dialog
 import widgets/toasts
+import ./decisions
 import ./desk
 import ./import_preview { ImportPreview }
 import ./rules/imports { Preview }
@@ -41,7 +42,7 @@ pub view ImportDialog(on.close) {
 
   fn carry_out() {
     shown = copy @preview else return
-    desk.carry_out(shown) catch _ {
+    decisions.carry_out(shown) catch _ {
       look_at(@source)
       @problem = stale_warning
       return

@@ -2,6 +2,7 @@
 import widgets/menus
 import widgets/shortcuts { Command }
 import ./desk
+import ./selection
 
 pub type Shortcut = undo | redo | move | deselect
 
@@ -19,6 +20,6 @@ pub fn press(key: KeyEvent) {
     :undo => desk.undo()
     :redo => desk.redo()
     :move => menus.open_menu("move-selection")
-    :deselect => desk.clear_selection()
+    :deselect => selection.clear()
   }
 }

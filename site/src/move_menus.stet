@@ -1,11 +1,13 @@
 // Every move that a drag can make, as menus for a keyboard or a small screen.
 import icons { Icon }
 import widgets/menus { Menu, MenuItem, Submenu }
+import ./decisions
 import ./desk
 import ./name_form
 import ./rules/moves { Load, Move, Target }
 import ./rules/naming
 import ./rules/taxa { Taxon }
+import ./selection
 
 pub view GroupMenu(taxon: Taxon) {
   load = Load.whole(taxon.group)
@@ -36,7 +38,7 @@ view NamesToEdit(taxon: Taxon) {
 }
 
 pub view SelectionMenu() {
-  load = Load.sheets(desk.selection)
+  load = Load.sheets(selection.ids)
 
   <Menu id="move-selection" class="primary small">
     view label() { "Move" <Icon name={icons.chevron_up}/> }
@@ -61,7 +63,7 @@ view Destinations(words: Str, load: Load, taxa: [Taxon]) {
 view MoveItem(load: Load, target: Target, children: view()) {
   live move = Move { load, target }
 
-  <MenuItem disabled={desk.revision.after(@move) is none} on.click={desk.make(@move)}>
+  <MenuItem disabled={desk.revision.after(@move) is none} on.click={decisions.make(@move)}>
     children()
   </MenuItem>
 }

@@ -4,6 +4,7 @@ import ./hand
 import ./plant { Plant }
 import ./rules/names { Name }
 import ./rules/specimens { Specimen }
+import ./selection
 
 pub view Sheets(specimens: [Specimen]) {
   <ul class="sheets">
@@ -17,10 +18,10 @@ view SheetButton(specimen: Specimen) {
     class="plain"
     class.in-hand={hand.held?.carries(specimen) else false}
     aria-label={specimen.sheet.label}
-    aria-pressed={desk.selection.has(specimen.id)}
+    aria-pressed={selection.ids.has(specimen.id)}
     data-tip={description(specimen)}
-    on.pointerdown={hand.press(:sheets(desk.picked_up_with(specimen.id)), event)}
-    on.click={desk.toggle_selected(specimen.id)}
+    on.pointerdown={hand.press(:sheets(selection.picked_up_with(specimen.id)), event)}
+    on.click={selection.toggle(specimen.id)}
   >
     <SheetFace specimen={specimen}/>
   </button>
