@@ -2,20 +2,19 @@
 import widgets/dialog
 import widgets/toasts
 import widgets/tooltips
-import ./desk
 import ./ghost { Ghost }
 import ./keys
 import ./lost_changes { LostChanges }
 import ./name_form { NameForm }
-import ./receipts
+import ./saving
 import ./specimen_form { SpecimenForm }
 import ./toolbar { Toolbar }
 import ./workspace { Workspace }
 
 // No handler saves the revision without first reading what another tab may have saved, and none
 // has another way to write.
-claim before desk.show(_, _) { desk.catch_up called }
-claim never uses Storage.set except [desk.show, receipts.discard]
+claim before saving.save(_, _) { saving.catch_up called }
+claim never uses Storage.set except [saving.save, saving.discard_receipt]
 
 view Page() {
   <div class="app" on.keydown={keys.press(event)}>

@@ -5,6 +5,7 @@ import ./steps {
   genus_titles, lump, move_sheets, name_over, pick, species_titles, store_text, stored_text,
   unsorted,
 }
+import ./rules/example
 
 with test_tabs
 

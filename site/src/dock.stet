@@ -5,13 +5,14 @@ import ./move_menus { SelectionMenu }
 import ./name_form
 import ./rules/drafts { NameDraft }
 import ./rules/effects { Effect }
+import ./saving
 import ./selection
 import ./specimen_form
 
 pub view Dock() {
   <div class="dock">
-    if desk.is_unreadable {
-      shown = if desk.is_example { "the example" } else { "the last one that could" }
+    if saving.is_unreadable {
+      shown = if saving.is_example { "the example" } else { "the last one that could" }
       <p class="alert warning" role="alert">
         <span>
           <span>"Your saved revision couldn't be read, so this is {shown}."</span>

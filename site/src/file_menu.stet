@@ -13,6 +13,7 @@ import ./rules/downloads
 import ./rules/example
 import ./rules/report
 import ./rules/revision { Revision }
+import ./saving
 
 const undo_warning: Text = "Undo can bring back the present one until you leave the page, work in another tab or make {desk.most_undo_steps} more changes. To keep it, save it to a file first."
 
@@ -42,9 +43,9 @@ pub view FileMenu() {
       "Save the revision to a file"
     </MenuItem>
     <MenuItem on.click={(@is_choosing_file, @problem) = (true, none)}>"Open a revision…"</MenuItem>
-    if desk.has_unread_save {
+    if saving.has_unread_save {
       <MenuItem
-        on.click={if desk.unread_save() is some(text) { download("unreadable.json", text) }}
+        on.click={if saving.unread_save() is some(text) { download("unreadable.json", text) }}
       >
         "Download the unreadable save"
       </MenuItem>

@@ -5,7 +5,7 @@ import test_tabs { BrowserTab, css, open_tab, role, wait }
 import ./rules/example { lanternworts }
 import ./rules/helpers { citation, joined, lumped, marked, named, sheet_id }
 import ./rules/revision { Revision }
-import ./rules/saves { Save, most_listed }
+import ./rules/saves { ChangeId, Save, most_listed }
 import ./rules/specimens { Sheet }
 import ./steps {
   add_sheet, fill_name, folder_jobs, import_rows, lump, name_over, open_name, open_new_name,
@@ -302,9 +302,10 @@ test "tabs that take turns lose nothing, and aren't told that they have" {
 test "old changes stop being listed without seeming lost, and a lost one is still named" {
   set_time_limit(120s)
   tab = open_tab("/")
-  changes = List.filled_by(most_listed, at => "{at}")
+  ids = List.filled_by(most_listed, at => "{at}")
+  changes = ids.map(id => ChangeId(id))
   store_text(tab, json.encode(Save { revision: Flat(Revision()), changes }))
-  for id in changes + ["lost"] { tab.store(:unsent, "revision.change.{id}", "Change {id}") }
+  for id in ids + ["lost"] { tab.store(:unsent, "revision.change.{id}", "Change {id}") }
   for label in ["One", "Two"] { add_sheet(tab, label) }
   tab.reload()
   expect named_as_lost(tab) == ["Change lost"]
