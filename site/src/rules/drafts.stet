@@ -6,6 +6,7 @@ import ./naming
 import ./revision { Revision }
 import ./specimens { Sheet, Specimen }
 import ./taxa { Taxon }
+import ./texts { is_missing }
 
 pub table Mistake | message: Str {
   bad_spelling    | "Write one word for a genus, or a genus and an epithet for a species, in the letters A to Z."
@@ -47,18 +48,6 @@ pub fn NameDraft.for_taxon(revision: Revision, taxon: Taxon, year: Int) -> NameD
     date: "{year}",
     type_label: specimen.sheet.label,
   }
-}
-
-const blank_braille = '\u{2800}'
-
-// Whether there's nothing in it to see.
-pub fn is_missing(typed: Str) -> Bool {
-  typed.char_list().all(letter => {
-    letter.is_space()
-      or unicode.is_default_ignorable(letter)
-      or unicode.category(letter) is :control | :format
-      or letter == blank_braille
-  })
 }
 
 // An old save may have a label with nothing to see. Only that very text stands for it, and not
@@ -109,7 +98,7 @@ pub fn corrected(was: Sheet, typed: Sheet, revision: Revision) -> Sheet {
 // A folder that's labeled with a name gets that name's capitals. Only the entered genera and
 // epithets count, since "Loan NY" has the shape of a name too.
 pub fn tidied_folder(typed: Str, revision: Revision) -> Text {
-  folder = unicode.words(typed).join(" ")
+  folder = texts.single_spaced(typed)
   spelling = Spelling.parse(folder) else return folder
   is_a_name = revision.names.any(it => it.spelling.genus == spelling.genus)
     and (spelling.epithet is none

@@ -3,8 +3,9 @@ import unicode
 import ./drafts { Mistake, NameDraft }
 import ./names { Citation, Name, Spelling, Standing }
 import ./revision { LabelIndex, Revision }
-import ./specimens { Sheet, Specimen, SpecimenId, label_key }
-import ./spreadsheet { Heading, Row, Subject, Table, is_blank }
+import ./specimens { Sheet, Specimen, SpecimenId }
+import ./spreadsheet { Heading, Row, Subject, Table }
+import ./texts { is_blank, is_missing, label_key }
 
 pub type Fault =
   | mistake(Mistake)
@@ -114,7 +115,7 @@ fn topic(row: Row, subject: Subject, labels: LabelIndex) -> Topic? {
   if subject == :names { return :name(try Spelling.parse(row.cell(:name))) }
   label = row.cell(:label)
   if sheet_in(label, labels) is some(found) { return :entered_sheet(found.id) }
-  if drafts.is_missing(label) { none } else { :new_sheet(label_key(label)) }
+  if is_missing(label) { none } else { :new_sheet(label_key(label)) }
 }
 
 // The entered sheet whose label is in this cell.
@@ -164,7 +165,7 @@ fn judge_name(revision: Revision, labels: LabelIndex, row: Row) -> Verdict {
   spelling = Spelling.parse(row.cell(:name)) else fail Mistake.bad_spelling
   type_label = unicode.trim(row.cell(:type))
   given_type = sheet_in(type_label, labels)?.id
-  has_type = given_type is not none or not drafts.is_missing(type_label)
+  has_type = given_type is not none or not is_missing(type_label)
   was = revision.spelled(spelling) else {
     draft = filled_in(NameDraft { spelling: spelling.text() }, row) else return :bad(:bad_standing)
     citation = draft.citation()

@@ -1,29 +1,23 @@
 // The work that would bring the herbarium's folders into line with the revision.
-import unicode
 import ./revision { Revision }
 import ./specimens { Sheet, Specimen }
 import ./taxa
+import ./texts { FolderKey, folder_key }
 
 // Sheets that lie in the folder `from`, and belong under `to`. `from` is empty if they're unfiled.
 pub data Batch { from: Text, to: Text, sheets: List<Specimen> }
 pub type Job = relabel(Batch) | refile(Batch) | start_folder(Batch) | retire(folder: Text)
 
-// Which folder a label is on. Labels that differ only in capitals or spacing are on the same one,
-// so compare these and never the labels.
-pub type Folder = distinct Text
-
-pub fn labeled(label: Str) -> Folder { Folder(unicode.name_key(unicode.words(label).join(" "))) }
-
-pub fn holding(specimen: Specimen) -> Folder { labeled(specimen.sheet.folder) }
+pub fn holding(specimen: Specimen) -> FolderKey { folder_key(specimen.sheet.folder) }
 
 // Each folder that's in use, and its label as its first sheet has it.
-pub fn in_use(revision: Revision) -> Map<Folder, Text> {
-  var labels = Map<Folder, Text>()
+pub fn in_use(revision: Revision) -> Map<FolderKey, Text> {
+  var labels = Map<FolderKey, Text>()
   for specimen in revision.specimens {
     _ = labels.get_or_insert(holding(specimen), specimen.sheet.folder)
   }
 
-  _ = labels.swap_remove(labeled(""))
+  _ = labels.swap_remove(folder_key(""))
   labels
 }
 
@@ -34,13 +28,13 @@ fn misfiled(revision: Revision) -> List<Batch> {
   for species in taxa.species(revision) {
     to = species.outcome.spelling()?.text() else continue
     for folder, sheets in species.members.group_by(holding) {
-      if folder != labeled(to) {
+      if folder != folder_key(to) {
         batches.push(Batch { from: labels.get(folder) else "", to, sheets })
       }
     }
   }
 
-  batches.sorted_by(batch => (Text(labeled(batch.from)), batch.to))
+  batches.sorted_by(batch => (Text(folder_key(batch.from)), batch.to))
 }
 
 // The jobs are to be done in order. Folders are relabeled before any sheet moves, so that none is
@@ -49,7 +43,7 @@ pub fn jobs(revision: Revision) -> List<Job> {
   contents = revision.specimens.group_by(holding)
   var labels = in_use(revision), found = List<Job>(), loose = List<Batch>()
   for batch in misfiled(revision) {
-    (from, to) = (labeled(batch.from), labeled(batch.to))
+    (from, to) = (folder_key(batch.from), folder_key(batch.to))
     is_whole_folder = batch.from != "" and batch.sheets.size == contents[from].size
     if is_whole_folder and not labels.has(to) {
       _ = labels.swap_remove(from)
@@ -61,7 +55,7 @@ pub fn jobs(revision: Revision) -> List<Job> {
   }
 
   for batch in loose {
-    to = labeled(batch.to)
+    to = folder_key(batch.to)
     found.push(if labels.has(to) { :refile(batch) } else { :start_folder(batch) })
     labels[to] = batch.to
   }

@@ -1,8 +1,8 @@
 // A published name of a genus or a species.
 import json { Json }
-import unicode
 import ./dates { Published }
 import ./specimens { SpecimenId }
+import ./texts
 
 pub type NameId = distinct Int
 
@@ -82,13 +82,11 @@ pub proof fn different_spellings_read_differently(one: Spelling, other: Spelling
   claim if one.text().equals_no_case_ascii(other.text()) { one == other }
 }
 
-// Reads one word as a genus and two as a species, and gives them their usual capitals. Any kind of
-// space parts them, even one with no width.
+// Reads one word as a genus and two as a species, and gives them their usual capitals.
 pub fn Spelling.parse(text: Str) -> Spelling? {
   claim if result is some(spelling) { spelling.is_well_formed() }
 
-  lower = text.lower_ascii().replace("\u{200b}", " ")
-  words = unicode.words(lower)
+  words = texts.name_words(text)
   if not words.all(word => is_latin(word)) { return none }
   match words {
     [genus] => Spelling { genus: capitalized(genus) }

@@ -4,7 +4,8 @@ import json { Json }
 import ./moves { Move }
 import ./names { Citation, Name, NameId, Respelling, Spelling }
 import ./priority { Ruling }
-import ./specimens { GenusId, Group, Place, Sheet, Specimen, SpecimenId, label_key, read_alike }
+import ./specimens { GenusId, Group, Place, Sheet, Specimen, SpecimenId }
+import ./texts { label_key, read_alike }
 
 pub type Refusal =
   | label_taken

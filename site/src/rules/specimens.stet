@@ -1,7 +1,7 @@
 // A specimen is one pressed plant on one sheet. A species or a genus is nothing more than the
 // specimens that are placed in it, so it has no name of its own to keep or to lend.
 import json { Json }
-import unicode
+import ./texts
 
 pub type SpecimenId = distinct Int
 pub type SpeciesId = distinct Int
@@ -54,28 +54,7 @@ pub fn Group.rank(self) -> Str {
   if self is :genus(_) { "genus" } else { "species" }
 }
 
-// A label with a space at one end would look like another, and the forms could never find it.
-pub fn Sheet.is_labeled(self) -> Bool { @label != "" and unicode.trim(@label) == @label }
-
-// Whether a reader would take them for one label, as they would "Émile  1" and "émile 1".
-pub fn read_alike(one: Str, other: Str) -> Bool {
-  claim result == (label_key(one) == label_key(other))
-
-  one.equals_no_case_ascii(other) or label_key(one) == label_key(other)
-}
-
-// What labels that read alike have in common. It's slow, so to compare many labels, keep their
-// keys.
-pub fn label_key(label: Str) -> Text { key_of_lower(label.lower_ascii()) }
-
-fn key_of_lower(label: Str) -> Text {
-  var visible = ""
-  for letter in label.chars {
-    if not unicode.is_default_ignorable(letter) { visible.push_char(letter) }
-  }
-
-  unicode.name_key(unicode.words(visible).join(" "))
-}
+pub fn Sheet.is_labeled(self) -> Bool { texts.is_label(@label) }
 
 pub fn Sheet.cited(self) -> Text {
   if @locality == "" { @label } else { "{@label}, {@locality}" }

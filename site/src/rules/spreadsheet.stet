@@ -1,6 +1,7 @@
 // Tables as a spreadsheet reads and writes them.
 import csv { ColumnFormat, Separator }
 import unicode
+import ./texts { is_blank }
 
 pub type Heading = label | locality | folder | species | name | author | date | type | standing
 pub type Subject = specimens | names
@@ -50,8 +51,6 @@ fn Subject.headings(self) -> List<Heading> {
 
 // The cell as it was written. It's empty if the table has no such column.
 pub fn Row.cell(self, heading: Heading) -> Str { @cells.get(heading) else "" }
-
-pub fn is_blank(cell: Str) -> Bool { unicode.trim(cell).is_empty() }
 
 pub fn read(text: Str) -> Table {
   separator = separator_in(text)

@@ -4,6 +4,7 @@ import ./folders
 import ./revision { Revision }
 import ./specimens { Specimen, SpecimenId }
 import ./taxa
+import ./texts
 
 const thread_gap = 5
 const least_bar_height = 12
@@ -45,7 +46,7 @@ pub fn lay_out(revision: Revision) -> Drawing {
       to_y: right.ends[id],
       is_type: not revision.names_typified_by(id).is_empty(),
       changes: route.species is some(title)
-        and folders.labeled(title) != folders.holding(route.specimen),
+        and texts.folder_key(title) != folders.holding(route.specimen),
     }
   })
 
@@ -67,7 +68,7 @@ fn routes_in(revision: Revision) -> List<Route> {
 
 fn species_title(route: Route) -> Text { route.species else "Unsorted" }
 
-fn folder_title(specimen: Specimen, labels: Map<folders.Folder, Text>) -> Text {
+fn folder_title(specimen: Specimen, labels: Map<texts.FolderKey, Text>) -> Text {
   labels.get(folders.holding(specimen)) else "Not filed"
 }
 
