@@ -1,6 +1,7 @@
 // What a person types into the forms, and how it's checked.
 import unicode
 import ./dates
+import ./lookup
 import ./names { Citation, Name, Spelling, Standing }
 import ./naming
 import ./revision { Revision }
@@ -50,12 +51,6 @@ pub fn NameDraft.for_taxon(revision: Revision, taxon: Taxon, year: Int) -> NameD
   }
 }
 
-// An old save may have a label with nothing to see. Only that very text stands for it, and not
-// every missing label, though they all read alike.
-pub fn can_stand_for(label: Str, specimen: Specimen) -> Bool {
-  not is_missing(label) or specimen.sheet.label == label
-}
-
 pub fn NameDraft.parsed_spelling(self) -> Spelling? { Spelling.parse(@spelling) }
 
 pub fn NameDraft.citation(self) -> Citation {
@@ -69,9 +64,7 @@ pub fn NameDraft.citation(self) -> Citation {
 }
 
 pub fn NameDraft.type_in(self, revision: Revision) -> Specimen {
-  label = unicode.trim(@type_label)
-  found = revision.labeled(label) else fail Mistake.no_such_type
-  if can_stand_for(label, found) { found } else { fail Mistake.no_such_type }
+  lookup.by_label(revision.specimens, @type_label) else fail Mistake.no_such_type
 }
 
 pub fn tidied(typed: Sheet, revision: Revision) -> Sheet {

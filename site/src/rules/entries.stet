@@ -1,8 +1,9 @@
 // What each row of a table asks of the revision, as the forms would judge it.
 import unicode
 import ./drafts { Mistake, NameDraft }
+import ./lookup { LabelIndex }
 import ./names { Citation, Name, Spelling, Standing }
-import ./revision { LabelIndex, Revision }
+import ./revision { Revision }
 import ./specimens { Sheet, Specimen, SpecimenId }
 import ./spreadsheet { Heading, Row, Subject, Table }
 import ./texts { is_blank, is_missing, label_key }
@@ -62,7 +63,7 @@ spec fn corrected(verdict: Verdict) -> Topic? {
 pub fn judge(revision: Revision, source: Table) -> List<Entry> {
   claim correct_each_once(revision, result)
 
-  labels = revision.label_index()
+  labels = LabelIndex(revision.specimens)
   heading: Heading = if source.subject == :specimens { :label } else { :name }
   twins = repeated_rows(source, labels)
   source.rows.map(row => {
@@ -114,20 +115,13 @@ fn repeated_rows(source: Table, labels: LabelIndex) -> Map<Int, Int> {
 fn topic(row: Row, subject: Subject, labels: LabelIndex) -> Topic? {
   if subject == :names { return :name(try Spelling.parse(row.cell(:name))) }
   label = row.cell(:label)
-  if sheet_in(label, labels) is some(found) { return :entered_sheet(found.id) }
+  if labels.find(label) is some(found) { return :entered_sheet(found.id) }
   if is_missing(label) { none } else { :new_sheet(label_key(label)) }
-}
-
-// The entered sheet whose label is in this cell.
-fn sheet_in(cell: Str, labels: LabelIndex) -> Specimen? {
-  label = unicode.trim(cell)
-  found = try labels.find(label)
-  if drafts.can_stand_for(label, found) { found } else { none }
 }
 
 fn judge_row(revision: Revision, labels: LabelIndex, subject: Subject, row: Row) -> Verdict {
   claim if corrected(result) is some(about) { topic(row, subject, labels) == about }
-  claim if labels == revision.label_index() { corrects_only_entered(revision, result) }
+  claim if labels == LabelIndex(revision.specimens) { corrects_only_entered(revision, result) }
 
   match subject {
     :specimens => judge_specimen(revision, labels, row)
@@ -139,7 +133,7 @@ fn judge_row(revision: Revision, labels: LabelIndex, subject: Subject, row: Row)
 
 fn judge_specimen(revision: Revision, labels: LabelIndex, row: Row) -> Verdict {
   (locality, folder) = (row.cell(:locality), row.cell(:folder))
-  was = sheet_in(row.cell(:label), labels) else {
+  was = labels.find(row.cell(:label)) else {
     written = Sheet { label: typed(row.cell(:label)), locality: typed(locality), folder }
     return :new_sheet(drafts.tidied(written, revision), Spelling.parse(row.cell(:species)))
   }
@@ -164,7 +158,7 @@ fn judge_specimen(revision: Revision, labels: LabelIndex, row: Row) -> Verdict {
 fn judge_name(revision: Revision, labels: LabelIndex, row: Row) -> Verdict {
   spelling = Spelling.parse(row.cell(:name)) else fail Mistake.bad_spelling
   type_label = unicode.trim(row.cell(:type))
-  given_type = sheet_in(type_label, labels)?.id
+  given_type = labels.find(type_label)?.id
   has_type = given_type is not none or not is_missing(type_label)
   was = revision.spelled(spelling) else {
     draft = filled_in(NameDraft { spelling: spelling.text() }, row) else return :bad(:bad_standing)

@@ -1,6 +1,7 @@
 // The revision that a first visit shows. Its plants, people and places are all made up, and are
 // chosen so that each part of the rule is one move away.
 import ./dates
+import ./lookup
 import ./moves { Move, Target }
 import ./names { Citation, Spelling, Standing }
 import ./revision { Revision }
@@ -100,6 +101,7 @@ fn add_name(
 ) {
   spelling = Spelling.parse(text) else panic("the example has a bad name")
   date = dates.parse(year) else panic("the example has a bad date")
-  type_specimen = made.labeled(type_label)?.id else panic("the example has a bad type")
+  type_specimen =
+    lookup.by_label(made.specimens, type_label)?.id else panic("the example has a bad type")
   made.add_name(Citation { spelling, author, date, standing }, type_specimen)
 }

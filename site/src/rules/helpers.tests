@@ -1,10 +1,11 @@
 // Short ways to build a revision in a test, by labels and spellings in place of ids.
 import ./dates
 import ./imports { Preview }
+import ./lookup
 import ./moves { Load, Move, Target }
 import ./names { Citation, Name, Spelling, Standing }
 import ./revision { Revision }
-import ./specimens { Group, Place, Sheet, SpecimenId }
+import ./specimens { Group, Place, Sheet, Specimen, SpecimenId }
 import ./spreadsheet
 
 fn parsed(spelling: Str) -> Spelling { Spelling.parse(spelling) else panic("that isn't a name") }
@@ -24,9 +25,11 @@ pub fn with_sheets(labels: [Str]) -> Revision {
   made
 }
 
-pub fn sheet_id(revision: Revision, label: Str) -> SpecimenId {
-  revision.labeled(label)?.id else panic("there's no such specimen")
+pub fn labeled(revision: Revision, label: Str) -> Specimen {
+  lookup.by_label(revision.specimens, label) else panic("there's no such specimen")
 }
+
+pub fn sheet_id(revision: Revision, label: Str) -> SpecimenId { labeled(revision, label).id }
 
 pub fn named(revision: Revision, spelling: Str) -> Name {
   revision.names.first_where(name => name.spelling.text() == spelling)
@@ -34,7 +37,7 @@ pub fn named(revision: Revision, spelling: Str) -> Name {
 }
 
 pub fn place_of(revision: Revision, label: Str) -> Place {
-  revision.labeled(label)?.place else panic("that specimen isn't placed")
+  labeled(revision, label).place else panic("that specimen isn't placed")
 }
 
 pub fn species_of(revision: Revision, label: Str) -> Group {

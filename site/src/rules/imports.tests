@@ -69,7 +69,7 @@ test "a new sheet follows the type of its name, and an entered one stays put" {
   expect company(it, species_of(it, "Roe 4")) == "Roe 4, Roe 5"
   expect naming.outcome(it, species_of(it, "Roe 4")) == :no_type
   expect genus_of(it, "Roe 4") == genus_of(it, "Dray 3")
-  expect it.labeled("Ito 88")?.sheet == specimens.Sheet {
+  expect helpers.labeled(it, "Ito 88").sheet == specimens.Sheet {
     label: "Ito 88",
     locality: "Fell Top",
     folder: "Quillaria rosea",

@@ -10,6 +10,7 @@ import ./revision { Revision }
 import ./specimens { Sheet }
 import ./spreadsheet
 import ./taxa
+import ./texts
 import ./worlds { epithets, genus_words, random_name, random_world, revision_of }
 import ./dates
 import ./example
@@ -102,7 +103,8 @@ test "a download changes nothing, whatever its cells say" (
 ) {
   var it = Revision()
   for sheet in sheets {
-    if not sheet.is_labeled() or it.labeled(sheet.label) is not none { continue }
+    is_taken = it.specimens.any(other => texts.read_alike(other.sheet.label, sheet.label))
+    if not sheet.is_labeled() or is_taken { continue }
     id = it.add_specimen(sheet)
     if it.names.is_empty() {
       it.add_name(Citation { ..citation("Arda", "1800"), author, date }, id)

@@ -111,31 +111,6 @@ pub fn Revision.spelled(self, spelling: Spelling) -> read Name? {
   @names.first_where(name => name.spelling == spelling)
 }
 
-// If an old save has two labels that read alike, each is found by its own spelling.
-pub fn Revision.labeled(self, label: Str) -> read Specimen? {
-  if @specimens.first_where(it => it.sheet.label.equals_no_case_ascii(label)) is some(found) {
-    return found
-  }
-
-  @specimens.first_where(it => read_alike(it.sheet.label, label))
-}
-
-// Finds what `labeled` does, but quickly enough for every row of a table.
-pub type LabelIndex { alike: Map<Text, List<Specimen>> }
-
-pub fn Revision.label_index(self) -> LabelIndex {
-  claim every label: Text {
-    if result.find(label) is some(found) { @specimens.has(found) }
-  }
-
-  LabelIndex { alike: @specimens.group_by(it => label_key(it.sheet.label)) }
-}
-
-pub fn LabelIndex.find(self, label: Str) -> Specimen? {
-  alike = try @alike.get(label_key(label))
-  alike.first_where(it => it.sheet.label.equals_no_case_ascii(label)) else try alike.first()
-}
-
 pub fn Revision.type_of(self, name: Name) -> read Specimen {
   @specimen(name.type_specimen) else panic("a revision has the type of each of its names")
 }
@@ -315,7 +290,10 @@ pub fn Revision.add_specimen(edit self, sheet: Sheet) -> SpecimenId {
 
   claim @names == old @names and @rulings == old @rulings
 
-  if @labeled(sheet.label) is not none { fail Refusal.label_taken }
+  if @specimens.any(other => read_alike(other.sheet.label, sheet.label)) {
+    fail Refusal.label_taken
+  }
+
   id = SpecimenId(@next_id)
   @next_id += 1
   @specimens.push(Specimen { id, sheet })

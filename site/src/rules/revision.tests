@@ -1,6 +1,7 @@
 import unicode
 import ./example { lanternworts }
 import ./helpers { citation, marked, named, respelled, sheet_id, species_of, with_sheets }
+import ./lookup { LabelIndex }
 import ./naming
 
 test "two specimens can't share a label" {
@@ -19,6 +20,11 @@ fn disguised(label: Str) -> Text {
   accented.replace(" ", each(" ", "  ", "\u{a0}", "\u{202f}", " \u{200b}", "\u{ad} "))
 }
 
+fn expect_finds(revision: Revision, label: Str, id: SpecimenId) {
+  expect lookup.by_label(revision.specimens, label)?.id == id
+  expect LabelIndex(revision.specimens).find(label)?.id == id
+}
+
 test "a label is the same label however it's typed" {
   var revision = with_sheets(["Émile Müller 7", "Emile Muller 7", "Émile Müller7"])
   (first, second) = (revision.specimens[0].id, revision.specimens[1].id)
@@ -26,7 +32,7 @@ test "a label is the same label however it's typed" {
   expect revision.add_specimen(Sheet { label }) fails Refusal.label_taken
   expect revision.correct_specimen(second, Sheet { label }) fails Refusal.label_taken
   expect revision.add_specimens([Sheet { label }]) fails Refusal.label_taken
-  expect revision.labeled(label)?.id == first and revision.label_index().find(label)?.id == first
+  expect_finds(revision, label, first)
   expect revision.correct_specimen(first, Sheet { label }) succeeds
 }
 
@@ -34,8 +40,7 @@ test "an older save with two labels that read alike still reads, and each sheet 
   text = json.encode(with_sheets(["Émile 1", "Other"])).replace("Other", "émile 1")
   var revision = json.decode<Revision>(text)
   for specimen in copy revision.specimens {
-    expect revision.labeled(specimen.sheet.label)?.id == specimen.id
-    expect revision.label_index().find(specimen.sheet.label)?.id == specimen.id
+    expect_finds(revision, specimen.sheet.label, specimen.id)
     revision.correct_specimen(specimen.id, Sheet { ..specimen.sheet, locality: "Fell End" })
   }
 }
