@@ -60,7 +60,7 @@ test "the two tables are downloaded as they now stand, with the mark that keeps 
     .contains("\nQuillaria elegans,Varga,1889,protected,Varga 19,synonym,Velmora elegans\r")
 }
 
-test "a saved file brings back the revision, with its rulings" {
+test "a saved file brings back the revision, with its choices" {
   set_time_limit(120s)
   tab = open_tab("/")
   lump(tab, "Velmora serrata", "Velmora dentata")

@@ -76,7 +76,7 @@ pub fn refiled(revision: Revision) -> Revision {
 
 spec fn differs_only_in_folders(before: Revision, after: Revision) -> Bool {
   after.names == before.names
-    and after.rulings == before.rulings
+    and after.choices == before.choices
     and after.specimens.size == before.specimens.size
     and every at, was in before.specimens {
       now = after.specimens[at]

@@ -33,10 +33,10 @@ spec fn loses_nothing(before: Revision, after: Revision) -> Bool {
     and (every at, was in before.names {
       after.names[at].id == was.id and after.names[at].type_specimen == was.type_specimen
     })
-    and every ruling in before.rulings {
-      if (any it in before.names { it.id == ruling.chosen })
-          and any it in before.names { it.id == ruling.over } {
-        after.rulings.has(ruling)
+    and every choice in before.choices {
+      if (any it in before.names { it.id == choice.chosen })
+          and any it in before.names { it.id == choice.over } {
+        after.choices.has(choice)
       }
     }
 }

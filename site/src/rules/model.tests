@@ -5,11 +5,11 @@ import ./names { Standing }
 pub data PlainSheet { place: (Int, Int)?, folder: Text }
 pub data PlainName { genus: Text, epithet: Text, date: Text, sheet: Int, standing: Standing }
 
-// In a ruling, the first name was chosen over the second.
+// In a choice, the first name was chosen over the second.
 pub data World {
   sheets: List<PlainSheet>,
   names: List<PlainName>,
-  rulings: List<(Text, Text)> = [],
+  choices: List<(Text, Text)> = [],
 }
 
 pub fn PlainName.text(self) -> Text { "{@genus} {@epithet}".trim() }
@@ -57,14 +57,14 @@ pub fn World.leaders(self, rank: Rank, sheet: Int) -> List<PlainName> {
 // The eligible names that were chosen over this one, and whose dates and standing still tie them.
 pub fn World.chosen_over(self, name: PlainName) -> List<PlainName> {
   @eligible(name.rank(), name.sheet).filter(it => {
-    @rulings.has((it.text(), name.text())) and not beats(it, name) and not beats(name, it)
+    @choices.has((it.text(), name.text())) and not beats(it, name) and not beats(name, it)
   })
 }
 
 pub fn World.winner(self, rank: Rank, sheet: Int) -> PlainName? {
   level = @leaders(rank, sheet)
   level.first_where(name => {
-    level.count(it => @rulings.has((name.text(), it.text()))) == level.size - 1
+    level.count(it => @choices.has((name.text(), it.text()))) == level.size - 1
       and @chosen_over(name).is_empty()
   })
 }
@@ -124,7 +124,7 @@ pub fn World.with_genus_corrected(self, word: Str, genus: PlainName) -> World? {
     }
   }
 
-  after.rulings = @rulings.map(((chosen, over)) => {
+  after.choices = @choices.map(((chosen, over)) => {
     (chosen.replace(word, genus.genus), over.replace(word, genus.genus))
   })
 

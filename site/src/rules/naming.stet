@@ -83,7 +83,7 @@ pub fn genus_above(revision: Revision, group: Group) -> Name? {
   }
 
   candidates = eligible(revision, try revision.parent(group), none)
-  if priority.decide(candidates, revision.rulings) is :won_by(name) { name } else { none }
+  if priority.decide(candidates, revision.choices) is :won_by(name) { name } else { none }
 }
 
 pub spec fn is_eligible(revision: Revision, group: Group, name: Name) -> Bool {
@@ -109,12 +109,12 @@ pub spec fn wins(revision: Revision, group: Group, name: Name) -> Bool {
   leads(revision, group, name)
     and (every rival in revision.names {
       if rival != name and leads(revision, group, rival) {
-        revision.rulings.has(priority.Ruling { chosen: name.id, over: rival.id })
+        revision.choices.has(priority.Choice { chosen: name.id, over: rival.id })
       }
     })
     and every rival in revision.names {
       not (is_eligible(revision, group, rival)
-        and priority.has_lost_to(name, rival, revision.rulings))
+        and priority.has_lost_to(name, rival, revision.choices))
     }
 }
 
@@ -146,7 +146,7 @@ pub fn outcome(revision: Revision, group: Group) -> Outcome {
   }
 
   // Any eligible name leads to a winner or a tie. It never outranks the winner, and it only loses
-  // to one of its own date and standing by the botanist's ruling.
+  // to one of its own date and standing by the botanist's choice.
   claim every name in revision.names {
     if holds_type(revision, group, name)
         and bar(revision, name, genus_above(revision, group)) is none {
@@ -155,7 +155,7 @@ pub fn outcome(revision: Revision, group: Group) -> Outcome {
           and if name.id != winner.id
               and name.date == winner.date
               and name.standing == winner.standing {
-                priority.was_chosen(winner, name, revision.rulings)
+                priority.was_chosen(winner, name, revision.choices)
               }
       } else {
         result is :tied(_)
@@ -308,7 +308,7 @@ fn verdict(revision: Revision, group: Group) -> priority.Verdict {
       == (candidates.has(name) and every rival in candidates { not priority.outranks(rival, name) })
   }
 
-  found = priority.decide(candidates, revision.rulings)
+  found = priority.decide(candidates, revision.choices)
   prove if found is :won_by(winner) { leads(revision, group, winner) }
   prove if found is :won_by(winner) { wins(revision, group, winner) }
   prove if found is :tied(offered) {
@@ -317,7 +317,7 @@ fn verdict(revision: Revision, group: Group) -> priority.Verdict {
 
   prove every name: Name {
     if wins(revision, group, name) {
-      every rival in candidates { not priority.has_lost_to(name, rival, revision.rulings) }
+      every rival in candidates { not priority.has_lost_to(name, rival, revision.choices) }
     }
   }
 
@@ -325,7 +325,7 @@ fn verdict(revision: Revision, group: Group) -> priority.Verdict {
     every name: Name { not wins(revision, group, name) }
   }
 
-  // Rulings never go both ways, so only one name can win.
+  // Choices never go both ways, so only one name can win.
   prove every a: Name {
     every b: Name {
       if wins(revision, group, a) and wins(revision, group, b) { a == b }
@@ -351,13 +351,13 @@ pub fn answered_by(revision: Revision, group: Group, chosen: Name) -> List<Name>
     result.has(name)
       == (leads(revision, group, name)
         or (is_eligible(revision, group, name)
-          and priority.has_lost_to(chosen, name, revision.rulings)))
+          and priority.has_lost_to(chosen, name, revision.choices)))
   }
 
   leaders = front_runners(revision, group)
   candidates = eligible(revision, group, genus_above(revision, group))
   prove every name: Name { candidates.has(name) == is_eligible(revision, group, name) }
-  candidates.filter(it => leaders.has(it) or priority.has_lost_to(chosen, it, revision.rulings))
+  candidates.filter(it => leaders.has(it) or priority.has_lost_to(chosen, it, revision.choices))
 }
 
 // A name with the same epithet that has won another species of the same genus.

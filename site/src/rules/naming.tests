@@ -73,7 +73,7 @@ test "a new pairing credits the first author of a published one" {
   expect species(it, "Dray 3") == "Orsina rosea (Dray) comb. nov."
 }
 
-test "a ruling settles a tie, and still holds when the two names meet again" {
+test "a choice settles a tie, and still holds when the two names meet again" {
   var it = lumped(lanternworts(), "Lund 204", "Pardoe 51")
   expect species(it, "Lund 204") == "Velmora serrata or Velmora dentata"
   tied = [named(it, "Velmora serrata").id, named(it, "Velmora dentata").id]

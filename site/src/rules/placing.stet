@@ -34,7 +34,7 @@ pub fn with_arrivals(before: Revision, arrivals: [Arrival]) -> Revision {
 
 pub spec fn has_only_added(before: Revision, after: Revision, arrivals: [Arrival]) -> Bool {
   after.names == before.names
-    and after.rulings == before.rulings
+    and after.choices == before.choices
     and after.specimens.size == before.specimens.size + arrivals.size
     and (every at, was in before.specimens { after.specimens[at] == was })
     and every at, arrival in arrivals {

@@ -4,10 +4,10 @@ import ./names { Name, NameId }
 
 // The botanist's choice between two tied names. It holds wherever those two meet, and says nothing
 // about a third.
-pub data Ruling { chosen: NameId, over: NameId }
-pub Ruling is Json
+pub data Choice { chosen: NameId, over: NameId }
+pub Choice is Json
 
-pub fn Ruling.is_about(self, id: NameId) -> Bool { @chosen == id or @over == id }
+pub fn Choice.is_about(self, id: NameId) -> Bool { @chosen == id or @over == id }
 
 pub type Verdict = no_candidate | tied(List<Name>) | won_by(Name)
 
@@ -33,17 +33,17 @@ pub fn front_runners(candidates: [Name]) -> List<Name> {
   candidates.filter(name => not candidates.any(rival => outranks(rival, name)))
 }
 
-pub fn was_chosen(name: Name, over: Name, rulings: [Ruling]) -> Bool {
-  rulings.has(Ruling { chosen: name.id, over: over.id })
+pub fn was_chosen(name: Name, over: Name, choices: [Choice]) -> Bool {
+  choices.has(Choice { chosen: name.id, over: over.id })
 }
 
 // Whether the botanist chose `rival` over `name`, and no date or standing has since put `name`
 // first.
-pub fn has_lost_to(name: Name, rival: Name, rulings: [Ruling]) -> Bool {
-  rival.id != name.id and was_chosen(rival, name, rulings) and not outranks(name, rival)
+pub fn has_lost_to(name: Name, rival: Name, choices: [Choice]) -> Bool {
+  rival.id != name.id and was_chosen(rival, name, choices) and not outranks(name, rival)
 }
 
-pub fn decide(candidates: [Name], rulings: [Ruling]) -> Verdict {
+pub fn decide(candidates: [Name], choices: [Choice]) -> Verdict {
   claim (result is :no_candidate) == candidates.is_empty()
 
   // The winner is a candidate. No protected name loses to an unprotected one, and no name loses to
@@ -58,11 +58,11 @@ pub fn decide(candidates: [Name], rulings: [Ruling]) -> Verdict {
     }
   }
 
-  // A tie is never broken by anything but the botanist's ruling.
+  // A tie is never broken by anything but the botanist's choice.
   claim if result is :won_by(winner) {
     every rival in candidates {
       rival.id == winner.id
-        or was_chosen(winner, rival, rulings)
+        or was_chosen(winner, rival, choices)
         or any other in candidates { outranks(other, rival) }
     }
   }
@@ -70,24 +70,24 @@ pub fn decide(candidates: [Name], rulings: [Ruling]) -> Verdict {
   claim if result is :won_by(winner) {
     every rival in candidates {
       if rival.id != winner.id and rival.date == winner.date and rival.standing == winner.standing {
-        rulings.has(Ruling { chosen: winner.id, over: rival.id })
+        choices.has(Choice { chosen: winner.id, over: rival.id })
       }
     }
   }
 
-  // Each loser was ruled against, or is outranked by the winner or by one that was ruled against.
+  // Each loser lost a choice to the winner, or is outranked by the winner or by one that did.
   claim if result is :won_by(winner) {
     every rival in candidates {
       any leader in candidates {
         (leader == rival or outranks(leader, rival))
-          and (leader.id == winner.id or was_chosen(winner, leader, rulings))
+          and (leader.id == winner.id or was_chosen(winner, leader, choices))
       }
     }
   }
 
   // The winner has lost no choice, even to a name that a third outranks.
   claim if result is :won_by(winner) {
-    every rival in candidates { not has_lost_to(winner, rival, rulings) }
+    every rival in candidates { not has_lost_to(winner, rival, choices) }
   }
 
   // A tie offers just the names that no other outranks, and lasts only until one of them is chosen,
@@ -100,8 +100,8 @@ pub fn decide(candidates: [Name], rulings: [Ruling]) -> Verdict {
   claim if result is :tied(offered) {
     every name in offered {
       (any rival in offered {
-        rival.id != name.id and not rulings.has(Ruling { chosen: name.id, over: rival.id })
-      }) or any rival in candidates { has_lost_to(name, rival, rulings) }
+        rival.id != name.id and not choices.has(Choice { chosen: name.id, over: rival.id })
+      }) or any rival in candidates { has_lost_to(name, rival, choices) }
     }
   }
 
@@ -119,8 +119,8 @@ pub fn decide(candidates: [Name], rulings: [Ruling]) -> Verdict {
 
   leaders = front_runners(candidates)
   chosen = leaders.first_where(name => {
-    leaders.all(rival => rival.id == name.id or was_chosen(name, rival, rulings))
-      and not candidates.any(rival => has_lost_to(name, rival, rulings))
+    leaders.all(rival => rival.id == name.id or was_chosen(name, rival, choices))
+      and not candidates.any(rival => has_lost_to(name, rival, choices))
   })
 
   if chosen is some(winner) { :won_by(winner) } else { :tied(leaders) }

@@ -27,7 +27,7 @@ fn expect_import(before: World, text: Str, expected: World, added: Int, correcte
   it = previewed(start, [text])
   after = it.after else panic("no row is bad")
   expect described(after) == described(revision_of(expected))
-  expect after.rulings == start.rulings
+  expect after.choices == start.choices
   expect (it.added(), it.corrected().size) == (added, corrected)
   expect it.unchanged() == text.lines().size - 1 - added - corrected
   expect it.left_unsorted

@@ -3,7 +3,7 @@
 import json { Json }
 import ./moves { Move }
 import ./names { Citation, Name, NameId, Respelling, Spelling }
-import ./priority { Ruling }
+import ./priority { Choice }
 import ./specimens { GenusId, Group, Place, Sheet, Specimen, SpecimenId }
 import ./texts { label_key, read_alike }
 
@@ -29,7 +29,7 @@ pub fn Refusal.message(self) -> Text {
 pub type Revision {
   pub readonly specimens: List<Specimen>,
   pub readonly names: List<Name>,
-  pub readonly rulings: List<Ruling>,
+  pub readonly choices: List<Choice>,
   next_id: Int,
 }
   // Every name's type is here.
@@ -66,10 +66,10 @@ pub type Revision {
       }
     }
   }
-  // No two rulings contradict each other.
-  // allow(slow-guard): A revision has few rulings.
-  claim every a in @rulings {
-    every b in @rulings { a.chosen != b.over or a.over != b.chosen }
+  // No two choices contradict each other.
+  // allow(slow-guard): A revision has few choices.
+  claim every a in @choices {
+    every b in @choices { a.chosen != b.over or a.over != b.chosen }
   }
   // No sheet is given a label that reads like another's, though an old save may have such a pair.
   claim every method {
@@ -95,10 +95,11 @@ pub type Revision {
     }
   }
 
-pub Revision is Json
+// Saves have always had this key for the choices.
+pub Revision is Json { choices as "rulings" }
 
 pub fn Revision.new() -> Revision {
-  Revision { specimens: [], names: [], rulings: [], next_id: 1 }
+  Revision { specimens: [], names: [], choices: [], next_id: 1 }
 }
 
 pub fn Revision.specimen(self, id: SpecimenId) -> read Specimen? {
@@ -167,8 +168,8 @@ spec fn has_same_genera(before: [Specimen], after: [Specimen]) -> Bool {
 }
 
 pub fn Revision.apply(edit self, move: Move) {
-  // A move touches no name and no ruling, loses no specimen, and shifts only what it carries.
-  claim @names == old @names and @rulings == old @rulings
+  // A move touches no name and no choice, loses no specimen, and shifts only what it carries.
+  claim @names == old @names and @choices == old @choices
   claim @specimens.size == old @specimens.size
   claim every at, before in old @specimens {
     @specimens[at].id == before.id
@@ -288,7 +289,7 @@ pub fn Revision.add_specimen(edit self, sheet: Sheet) -> SpecimenId {
     @specimens == old @specimens + [Specimen { id: result, sheet, place: none }]
   }
 
-  claim @names == old @names and @rulings == old @rulings
+  claim @names == old @names and @choices == old @choices
 
   if @specimens.any(other => read_alike(other.sheet.label, sheet.label)) {
     fail Refusal.label_taken
@@ -322,7 +323,7 @@ pub fn Revision.add_specimens(edit self, sheets: [Sheet]) -> List<SpecimenId> {
       }
   }
 
-  claim @names == old @names and @rulings == old @rulings
+  claim @names == old @names and @choices == old @choices
 
   var taken = Set.of(@specimens.map(it => label_key(it.sheet.label)))
   for at, sheet in sheets {
@@ -365,7 +366,7 @@ pub fn Revision.correct_specimen(edit self, id: SpecimenId, sheet: Sheet) {
       == (old @specimens).map(it => if it.id == id { Specimen { ..it, sheet } } else { it })
   }
 
-  claim @names == old @names and @rulings == old @rulings
+  claim @names == old @names and @choices == old @choices
 
   at = @specimens.find_where(specimen => specimen.id == id) else fail Refusal.missing
   if @specimens[at].sheet.label != sheet.label
@@ -378,7 +379,7 @@ pub fn Revision.correct_specimen(edit self, id: SpecimenId, sheet: Sheet) {
 
 pub fn Revision.refile(edit self, ids: [SpecimenId], folder: Str) {
   // Only the folders of those sheets change.
-  claim @names == old @names and @rulings == old @rulings
+  claim @names == old @names and @choices == old @choices
   claim @specimens.size == old @specimens.size
   claim every at, before in old @specimens {
     @specimens[at].id == before.id
@@ -400,7 +401,7 @@ pub fn Revision.remove_specimen(edit self, id: SpecimenId) {
     @specimens == (old @specimens).filter(it => it.id != id)
   }
 
-  claim @names == old @names and @rulings == old @rulings
+  claim @names == old @names and @choices == old @choices
 
   if @names.any(name => name.type_specimen == id) { fail Refusal.is_a_type }
   @specimens.retain(specimen => specimen.id != id)
@@ -425,9 +426,9 @@ pub fn Revision.add_name(edit self, citation: Citation, type_specimen: SpecimenI
 
   claim @specimens == old @specimens
 
-  // Nobody has ruled on it yet, even if a file had a ruling with its id.
+  // It starts with no choices, even if a file had one with its id.
   claim if succeeds and @names.last() is some(added) {
-    @rulings == (old @rulings).filter(it => it.chosen != added.id and it.over != added.id)
+    @choices == (old @choices).filter(it => it.chosen != added.id and it.over != added.id)
   }
 
   if @names.any(name => name.spelling == citation.spelling) { fail Refusal.name_taken }
@@ -435,7 +436,7 @@ pub fn Revision.add_name(edit self, citation: Citation, type_specimen: SpecimenI
   id = NameId(@next_id)
   @next_id += 1
   @names.push(Name(id, type_specimen, citation))
-  @rulings.retain(ruling => not ruling.is_about(id))
+  @choices.retain(choice => not choice.is_about(id))
 }
 
 // The species' names that would be respelled if the name `was` were corrected to `now`.
@@ -512,7 +513,7 @@ pub fn Revision.correct_name(edit self, id: NameId, citation: Citation) {
     }
   }
 
-  claim @specimens == old @specimens and @rulings == old @rulings
+  claim @specimens == old @specimens and @choices == old @choices
 
   if @names.any(name => name.id != id and name.spelling == citation.spelling) {
     fail Refusal.name_taken
@@ -538,43 +539,43 @@ pub fn Revision.correct_name(edit self, id: NameId, citation: Citation) {
 }
 
 pub fn Revision.remove_name(edit self, id: NameId) {
-  // Just that name goes, with the rulings on it.
+  // Just that name goes, with the choices on it.
   claim @specimens == old @specimens and @names == (old @names).filter(name => name.id != id)
-  claim @rulings == (old @rulings).filter(it => it.chosen != id and it.over != id)
+  claim @choices == (old @choices).filter(it => it.chosen != id and it.over != id)
 
   @names.retain(name => name.id != id)
-  @rulings.retain(ruling => not ruling.is_about(id))
+  @choices.retain(choice => not choice.is_about(id))
 }
 
 // Records that the botanist prefers `chosen` to each of the other names in a tie.
 pub fn Revision.settle_tie(edit self, chosen: NameId, tied: [NameId]) {
   claim @names == old @names and @specimens == old @specimens
 
-  // It adds those rulings, drops any that say the opposite, and leaves the rest.
-  claim every ruling: Ruling {
-    @rulings.has(ruling)
-      == if ruling.chosen == chosen and tied.has(ruling.over) {
-        ruling.over != chosen
+  // It adds those choices, drops any that say the opposite, and leaves the rest.
+  claim every choice: Choice {
+    @choices.has(choice)
+      == if choice.chosen == chosen and tied.has(choice.over) {
+        choice.over != chosen
       } else {
-        (old @rulings).has(ruling) and not (ruling.over == chosen and tied.has(ruling.chosen))
+        (old @choices).has(choice) and not (choice.over == chosen and tied.has(choice.chosen))
       }
   }
 
   for over in tied {
     if over == chosen { continue }
     @reopen_tie([chosen, over])
-    @rulings.push(Ruling { chosen, over })
+    @choices.push(Choice { chosen, over })
   }
 }
 
 pub fn Revision.reopen_tie(edit self, tied: [NameId]) {
   claim @names == old @names and @specimens == old @specimens
 
-  // Just the rulings between two of these names go.
-  claim every ruling: Ruling {
-    @rulings.has(ruling)
-      == ((old @rulings).has(ruling) and not (tied.has(ruling.chosen) and tied.has(ruling.over)))
+  // Just the choices between two of these names go.
+  claim every choice: Choice {
+    @choices.has(choice)
+      == ((old @choices).has(choice) and not (tied.has(choice.chosen) and tied.has(choice.over)))
   }
 
-  @rulings.retain(ruling => not (tied.has(ruling.chosen) and tied.has(ruling.over)))
+  @choices.retain(choice => not (tied.has(choice.chosen) and tied.has(choice.over)))
 }

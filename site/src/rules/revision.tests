@@ -128,21 +128,21 @@ test "a type can't be removed while its name is there" {
   expect revision.specimens.is_empty()
 }
 
-test "a second ruling on a tie replaces the first, and leaves other ties alone" {
+test "a second choice on a tie replaces the first, and leaves other ties alone" {
   var revision = Revision()
   (a, b, c) = (NameId(1), NameId(2), NameId(3))
   revision.settle_tie(a, [a, c])
   revision.settle_tie(a, [a, b])
   revision.settle_tie(b, [a, b])
-  expect revision.rulings == [Ruling { chosen: a, over: c }, Ruling { chosen: b, over: a }]
+  expect revision.choices == [Choice { chosen: a, over: c }, Choice { chosen: b, over: a }]
 }
 
-test "choosing a third name leaves the ruling between the other two" {
+test "choosing a third name leaves the choice between the other two" {
   var revision = Revision()
   (a, b, c) = (NameId(1), NameId(2), NameId(3))
   revision.settle_tie(a, [a, b])
   revision.settle_tie(c, [a, b, c])
-  expect revision.rulings.size == 3 and revision.rulings.has(Ruling { chosen: a, over: b })
+  expect revision.choices.size == 3 and revision.choices.has(Choice { chosen: a, over: b })
 }
 
 test "a file in which a name has lost its type doesn't read" {
@@ -188,16 +188,16 @@ test "a file doesn't read if it would reuse an id, or has a species in two gener
   expect not reads_with(`5,"species":5}},{"id":2,`, `6,"species":5}},{"id":2,`)
 }
 
-test "a file with rulings both ways between two names doesn't read" {
+test "a file with choices both ways between two names doesn't read" {
   it = lanternworts()
   (serrata, dentata) = (named(it, "Velmora serrata").id, named(it, "Velmora dentata").id)
-  one_way = json.encode(Ruling { chosen: serrata, over: dentata })
-  other_way = json.encode(Ruling { chosen: dentata, over: serrata })
+  one_way = json.encode(Choice { chosen: serrata, over: dentata })
+  other_way = json.encode(Choice { chosen: dentata, over: serrata })
   expect reads_with(`"rulings":[`, `"rulings":[` + one_way)
   expect not reads_with(`"rulings":[`, `"rulings":[` + "{one_way},{other_way}")
 }
 
-// The first version of the page wrote this, before a file's labels, spellings and rulings were
+// The first version of the page wrote this, before a file's labels, spellings and choices were
 // checked.
 const first_version: Str = embed "golden/first-version.json"
 
@@ -205,9 +205,9 @@ test "a file from the first version of the page still reads" {
   expect json.encode(json.decode<Revision>(first_version)) == first_version.trim()
 }
 
-test "a ruling in a file can't settle a tie for a name that's entered later" {
+test "a choice in a file can't settle a tie for a name that's entered later" {
   start = lanternworts()
-  early = Ruling { chosen: NameId(start.next_id), over: named(start, "Velmora serrata").id }
+  early = Choice { chosen: NameId(start.next_id), over: named(start, "Velmora serrata").id }
   text = json.encode(start).replace(`"rulings":[`, `"rulings":[` + json.encode(early))
   var it = json.decode<Revision>(text)
   it.add_name(citation("Velmora nova", "1843"), sheet_id(it, "Okoro 96"))

@@ -25,7 +25,7 @@ fn Session.step(edit self) {
   (before, were_new) = (copy @revision, @new_spellings())
   match @dice.below(7) {
     0 => @edit_a_name()
-    1 | 2 => @rule_on_a_tie()
+    1 | 2 => @answer_a_tie()
     3 => @respell_a_genus()
     else => @make_a_move()
   }
@@ -94,23 +94,23 @@ fn Session.make_a_move(edit self) {
 }
 
 // Settles a tie that's open, or reopens one that's settled.
-fn Session.rule_on_a_tie(edit self) {
+fn Session.answer_a_tie(edit self) {
   ties = @world.groups().filter(((rank, sheet)) => @world.leaders(rank, sheet).size > 1)
   if ties.is_empty() { return @make_a_move() }
   (rank, sheet) = ties[@dice.below(ties.size)]
   level = @world.leaders(rank, sheet).map(name => name.text())
   ids = level.map(text => named(@revision, text).id)
   if @world.winner(rank, sheet) is not none {
-    @world.rulings.retain(((chosen, over)) => not level.has(chosen) or not level.has(over))
+    @world.choices.retain(((chosen, over)) => not level.has(chosen) or not level.has(over))
     @revision.reopen_tie(ids)
     return
   }
 
   at = @dice.below(level.size)
-  overruled = @world.chosen_over(@world.leaders(rank, sheet)[at]).map(name => name.text())
-  losers = Set.of(level + overruled).keys().filter(it => it != level[at])
-  @world.rulings.retain(((chosen, over)) => over != level[at] or not losers.has(chosen))
-  for over in losers { @world.rulings.push((level[at], over)) }
+  preferred = @world.chosen_over(@world.leaders(rank, sheet)[at]).map(name => name.text())
+  losers = Set.of(level + preferred).keys().filter(it => it != level[at])
+  @world.choices.retain(((chosen, over)) => over != level[at] or not losers.has(chosen))
+  for over in losers { @world.choices.push((level[at], over)) }
 
   answered = naming.answered_by(@revision, @group(rank, sheet), named(@revision, level[at]))
   @revision.settle_tie(ids[at], answered.map(name => name.id))
@@ -131,7 +131,7 @@ fn Session.edit_a_name(edit self) {
   id = named(@revision, text).id
   if @dice.below(3) == 0 {
     @world.names.remove(at)
-    @world.rulings.retain(((chosen, over)) => chosen != text and over != text)
+    @world.choices.retain(((chosen, over)) => chosen != text and over != text)
     @revision.remove_name(id)
   } else {
     (@world.names[at].date, @world.names[at].standing) = (name.date, name.standing)

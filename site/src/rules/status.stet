@@ -82,9 +82,9 @@ spec fn is_true(why: WhySunk, revision: Revision, group: Group, name: Name) -> B
       name.type_specimen == winner.type_specimen and name.spelling.genus != winner.spelling.genus
     :unprotected => winner.standing == :protected and name.standing == :ordinary
     :later => winner.date.is_before(name.date)
-    :lost_tie => priority.was_chosen(winner, name, revision.rulings)
+    :lost_tie => priority.was_chosen(winner, name, revision.choices)
     :later_than_loser => any loser in revision.names {
-      priority.was_chosen(winner, loser, revision.rulings) and loser.date.is_before(name.date)
+      priority.was_chosen(winner, loser, revision.choices) and loser.date.is_before(name.date)
     }
   }
 }
@@ -94,7 +94,7 @@ fn why_sunk(revision: Revision, name: Name, winner: Name) -> WhySunk {
   if name.is_pairing_of(winner) { return :other_pairing }
   if winner.date.is_before(name.date) { return :later }
   if winner.standing != name.standing { return :unprotected }
-  if priority.was_chosen(winner, name, revision.rulings) { :lost_tie } else { :later_than_loser }
+  if priority.was_chosen(winner, name, revision.choices) { :lost_tie } else { :later_than_loser }
 }
 
 pub fn Status.label(self) -> Str {

@@ -2,11 +2,11 @@
 import ./dates
 import ./names { Name }
 import ./naming { is_eligible, leads, outcome, wins }
-import ./priority { Ruling }
+import ./priority { Choice }
 import ./revision { Revision }
 import ./specimens { Group }
 
-// A name only loses to one of its own standing, with a date that overlaps its own, by a ruling.
+// A name only loses to one of its own standing, with a date that overlaps its own, by a choice.
 // That may be against an earlier name: choosing 1843 over March 1843 also puts it before May 1843.
 pub proof fn overlapping_dates_go_to_the_botanist(revision: Revision, group: Group, name: Name) {
   require is_eligible(revision, group, name)
@@ -16,7 +16,7 @@ pub proof fn overlapping_dates_go_to_the_botanist(revision: Revision, group: Gro
       and winner.date.overlaps(name.date) {
     any loser in revision.names {
       is_eligible(revision, group, loser)
-        and revision.rulings.has(Ruling { chosen: winner.id, over: loser.id })
+        and revision.choices.has(Choice { chosen: winner.id, over: loser.id })
         and (loser == name or loser.date.is_before(name.date))
     }
   }
@@ -27,7 +27,7 @@ pub proof fn overlapping_dates_go_to_the_botanist(revision: Revision, group: Gro
 // Only the botanist overturns a choice between two names whose dates and standing still tie them.
 pub proof fn no_choice_is_overturned(revision: Revision, group: Group, chosen: Name, over: Name) {
   require is_eligible(revision, group, chosen)
-  require revision.rulings.has(Ruling { chosen: chosen.id, over: over.id })
+  require revision.choices.has(Choice { chosen: chosen.id, over: over.id })
   require chosen.standing == over.standing and chosen.date.overlaps(over.date)
   claim outcome(revision, group).winner() != over
 
@@ -50,7 +50,7 @@ pub fn a_choice_settles_its_tie(revision: Revision, group: Group, chosen: Name) 
   }
 
   proof ids_tell_names_apart(revision, answered)
-  proof rulings_leave_the_leaders(revision, settled, group)
+  proof choices_leave_the_leaders(revision, settled, group)
   prove wins(settled, group, chosen)
   outcome(settled, group).winner() == chosen
 }
@@ -69,7 +69,7 @@ pub fn reopening_asks_again(revision: Revision, group: Group, one: Name, other: 
   }
 
   proof ids_tell_names_apart(revision, leaders)
-  proof rulings_leave_the_leaders(revision, reopened, group)
+  proof choices_leave_the_leaders(revision, reopened, group)
   prove leads(reopened, group, one) and leads(reopened, group, other)
 
   // Each leader now has a rival that it wasn't chosen over.
@@ -86,13 +86,13 @@ proof fn ids_tell_names_apart(revision: Revision, some_names: [Name]) {
   }
 }
 
-// Rulings can only change which names lead a species by way of its genus's name.
-proof fn rulings_leave_the_leaders(before: Revision, after: Revision, group: Group) {
+// Choices can only change which names lead a species by way of its genus's name.
+proof fn choices_leave_the_leaders(before: Revision, after: Revision, group: Group) {
   require before.names == after.names and before.specimens == after.specimens
   require group is :genus(_) or every a in before.names {
     every b in before.names {
       if a.is_genus() and b.is_genus() {
-        priority.was_chosen(a, b, before.rulings) == priority.was_chosen(a, b, after.rulings)
+        priority.was_chosen(a, b, before.choices) == priority.was_chosen(a, b, after.choices)
       }
     }
   }
@@ -103,7 +103,7 @@ proof fn rulings_leave_the_leaders(before: Revision, after: Revision, group: Gro
 
   claim every name: Name { leads(before, group, name) == leads(after, group, name) }
 
-  // The genus has the same leaders and the same rulings on them, and so the same name.
+  // The genus has the same leaders and the same choices on them, and so the same name.
   if before.parent(group) is some(genus) {
     same_genus_same_leaders(before, after, genus)
     prove every name: Name {

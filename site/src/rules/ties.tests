@@ -1,7 +1,7 @@
 import ./example { lanternworts }
 import ./helpers { citation, named, sheet_id, species_of }
 
-test "three rulings that go round in a circle ask afresh, and any of the names can be chosen" {
+test "three choices that go round in a circle ask afresh, and any of the names can be chosen" {
   var it = lanternworts()
   it.add_name(citation("Velmora verna", "1843-05"), sheet_id(it, "Okoro 96"))
   it.add_name(citation("Velmora tarda", "1843-05-31"), sheet_id(it, "Okoro 96"))
@@ -27,7 +27,7 @@ test "a new answer replaces just the earlier choices that it contradicts" {
   (chosen, over_tarda) = each((serrata, true), (verna, false))
   answered = naming.answered_by(it, species_of(it, "Okoro 96"), chosen)
   it.settle_tie(chosen.id, answered.map(name => name.id))
-  expect priority.was_chosen(serrata, tarda, it.rulings) == over_tarda
-  expect priority.was_chosen(tarda, serrata, it.rulings) == not over_tarda
-  expect priority.was_chosen(elsewhere, serrata, it.rulings)
+  expect priority.was_chosen(serrata, tarda, it.choices) == over_tarda
+  expect priority.was_chosen(tarda, serrata, it.choices) == not over_tarda
+  expect priority.was_chosen(elsewhere, serrata, it.choices)
 }

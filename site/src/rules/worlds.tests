@@ -39,8 +39,8 @@ pub fn random_world(seed: u32) -> World {
   for at, one in world.names {
     for other in world.names[..at] {
       match dice.below(6) {
-        0 => world.rulings.push((one.text(), other.text()))
-        1 => world.rulings.push((other.text(), one.text()))
+        0 => world.choices.push((one.text(), other.text()))
+        1 => world.choices.push((other.text(), one.text()))
         else => {}
       }
     }
@@ -72,7 +72,7 @@ pub fn revision_of(world: World) -> Revision {
     made.add_name(citation(name.text(), name.date, name.standing), sheet_id(made, "{name.sheet}"))
   }
 
-  for (chosen, over) in world.rulings {
+  for (chosen, over) in world.choices {
     pair = [named(made, chosen).id, named(made, over).id]
     made.settle_tie(pair[0], pair)
   }
