@@ -1,4 +1,5 @@
-// What each group is called, worked out afresh from the types that it holds.
+// What each group is called, worked out afresh from the types that it holds. What's proved beyond
+// the claims here is in naming_proofs.stet.
 import ./names { Name, Spelling }
 import ./priority
 import ./revision { Revision }
@@ -210,92 +211,7 @@ pub fn outcome(revision: Revision, group: Group) -> Outcome {
   }
 }
 
-pub proof fn no_two_groups_share_a_name(revision: Revision, one: Group, other: Group) {
-  claim if outcome(revision, one) is :named(a) and outcome(revision, other) is :named(b) {
-    one == other or a.spelling != b.spelling
-  }
-
-  :named(a) = outcome(revision, one) else return
-  :named(b) = outcome(revision, other) else return
-  if a.spelling != b.spelling { return }
-  prove home(revision, a.winner) == one and home(revision, b.winner) == other
-  if a.winner.is_genus() { return }
-
-  prove genus_above(revision, one) is not none and genus_above(revision, other) is not none
-
-  // Their genera have the same name, and so are one genus.
-  prove revision.parent(one) == revision.parent(other)
-
-  // A second species there with this epithet would have been found as a namesake.
-  prove namesake(revision, one, a.winner) is none
-}
-
-pub proof fn a_species_takes_its_first_word_from_its_genus(
-  revision: Revision,
-  species: Group,
-  genus: Group,
-) {
-  require revision.parent(species) == genus
-
-  spec above = outcome(revision, genus)
-  claim if outcome(revision, species) is :named(accepted) {
-    above is :named(it) and it.spelling.genus == accepted.spelling.genus
-  }
-
-  claim if outcome(revision, species) is :needs_genus(_) { above is not :named(_) }
-}
-
-pub proof fn a_contest_is_between_two_winners(revision: Revision, group: Group) {
-  claim if outcome(revision, group) is :contested(winner, rival) {
-    home(revision, rival) is some(other)
-      and other != group
-      and revision.parent(other) == revision.parent(group)
-      and outcome(revision, other).winner() == rival
-      and rival.spelling.epithet == winner.spelling.epithet
-  }
-
-  // It's never over a name that has been entered, so entering the name ends it.
-  claim if outcome(revision, group) is :contested(winner, _)
-      and genus_above(revision, group) is some(genus) {
-    every name in revision.names {
-      name.spelling.genus != genus.spelling.genus
-        or name.spelling.epithet != winner.spelling.epithet
-    }
-  }
-
-  :contested(winner, rival) = outcome(revision, group) else return
-  other = home(revision, rival) else return
-  prove wins(revision, group, winner) and wins(revision, other, rival)
-  prove is_eligible(revision, group, winner) and is_eligible(revision, other, rival)
-  prove genus_above(revision, group) == genus_above(revision, other)
-  prove winner.type_specimen != rival.type_specimen
-}
-
-pub proof fn genus_above_is_its_winner(revision: Revision, group: Group) {
-  claim if revision.parent(group) is some(genus) {
-    every name: Name {
-      (genus_above(revision, group) == name) == wins(revision, genus, name)
-    }
-  }
-
-  genus = revision.parent(group) else return
-  prove every name: Name {
-    (genus_above(revision, group) == name) == (verdict(revision, genus) == :won_by(name))
-  }
-}
-
-pub proof fn some_name_leads(revision: Revision, group: Group, name: Name) {
-  require is_eligible(revision, group, name)
-  claim any leader in revision.names {
-    leads(revision, group, leader) and (leader == name or priority.outranks(leader, name))
-  }
-
-  candidates = eligible(revision, group, genus_above(revision, group))
-  prove every it: Name { candidates.has(it) == is_eligible(revision, group, it) }
-  priority.some_name_leads(candidates, name)
-}
-
-fn verdict(revision: Revision, group: Group) -> priority.Verdict {
+pub fn verdict(revision: Revision, group: Group) -> priority.Verdict {
   claim every name: Name { (result == :won_by(name)) == wins(revision, group, name) }
   claim if result is :tied(offered) {
     offered.size >= 2 and every name: Name { offered.has(name) == leads(revision, group, name) }
@@ -361,7 +277,7 @@ pub fn answered_by(revision: Revision, group: Group, chosen: Name) -> List<Name>
 }
 
 // A name with the same epithet that has won another species of the same genus.
-fn namesake(revision: Revision, group: Group, winner: Name) -> Name? {
+pub fn namesake(revision: Revision, group: Group, winner: Name) -> Name? {
   revision.names.first_where(rival => {
     rival.spelling.epithet == winner.spelling.epithet
       and home(revision, rival) is some(other)

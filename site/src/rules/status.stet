@@ -1,6 +1,7 @@
 // What has become of each name, and why.
 import ./names { Name, Spelling }
 import ./naming { Bar, holds_type }
+import ./naming_proofs
 import ./priority
 import ./revision { Revision }
 import ./specimens { Group }
@@ -53,7 +54,7 @@ pub fn status(revision: Revision, name: Name) -> Status {
         is_true(why_sunk(revision, name, accepted.winner), revision, group, name)
       } by {
         if revision.names.has(name) and bar is none {
-          naming.some_name_leads(revision, group, name)
+          naming_proofs.some_name_leads(revision, group, name)
         }
       }
 
