@@ -9,6 +9,8 @@ import ./rules/moves { Move }
 import ./rules/names { Name }
 import ./rules/premises { Premise }
 import ./rules/revision { Revision }
+import ./rules/specimens { Group }
+import ./rules/ties
 
 pub fn open(other: Revision) {
   change_or_warn("Open", :nothing, it => it = copy other)
@@ -25,11 +27,12 @@ pub fn make(move: Move) {
   Window.focus("sheet-{Int(first)}")
 }
 
-pub fn settle_tie(chosen: Name, tied: [Name]) {
+pub fn settle_tie(group: Group, chosen: Name) {
+  answer = ties.answer(desk.revision, group, chosen)
   change_or_warn(
     "Choose {chosen.spelling.text()}",
-    :names(tied),
-    it => it.settle_tie(chosen.id, tied.map(name => name.id)),
+    :names(answer.among),
+    it => answer.record_in(edit it),
   )
 }
 

@@ -7,10 +7,11 @@ import ./rules/names { Name }
 import ./rules/naming
 import ./rules/status { status }
 import ./rules/taxa { Taxon }
+import ./rules/ties
 
 pub view GroupNames(taxon: Taxon) {
   live tied: List<Name> = if taxon.outcome is :tied(rivals) { rivals } else { [] }
-  live leaders = naming.front_runners(desk.revision, taxon.group)
+  live leaders = ties.leaders(desk.revision, taxon.group)
   live others = naming.names_in(desk.revision, taxon.group)
     .filter(name => name.spelling != taxon.outcome.spelling() and not @tied.has(name))
     .sorted_by(name => name.date.earliest())
@@ -30,10 +31,7 @@ pub view GroupNames(taxon: Taxon) {
       for name in @tied {
         <button
           aria-label="Choose {name.spelling.text()}"
-          on.click={decisions.settle_tie(
-            name,
-            naming.answered_by(desk.revision, taxon.group, name),
-          )}
+          on.click={decisions.settle_tie(taxon.group, name)}
         >
           <span>"Choose " <Cited name={name}/></span>
         </button>

@@ -119,7 +119,7 @@ table Decision     | control: Str {
 fn Decision.start(self) -> Revision {
   var it = joined(lumped(lanternworts(), "Lund 204", "Pardoe 51"), "Fenn 1", "Dray 3")
   tied = [named(it, "Velmora serrata").id, named(it, "Velmora dentata").id]
-  if self == :reopen { it.settle_tie(tied[0], tied) }
+  if self == :reopen { it.choose(tied[0], tied) }
   it
 }
 

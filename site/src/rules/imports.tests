@@ -111,7 +111,7 @@ test "one bad row stops the good ones too" {
 test "correcting a tied name keeps the choice between them" {
   var before = lumped(lanternworts(), "Lund 204", "Pardoe 51")
   tied = [named(before, "Velmora serrata").id, named(before, "Velmora dentata").id]
-  before.settle_tie(tied[0], tied)
+  before.choose(tied[0], tied)
   it = imported(before, ["name,author,date", "Velmora serrata,Lund f.", "Velmora dentata,,1843-02"])
   expect naming.outcome(it, species_of(it, "Lund 204")).winner()?.author == "Lund f."
 }

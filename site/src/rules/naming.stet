@@ -251,31 +251,6 @@ pub fn verdict(revision: Revision, group: Group) -> priority.Verdict {
   found
 }
 
-// The names that are level at the top, whether or not the botanist has chosen among them.
-pub fn front_runners(revision: Revision, group: Group) -> List<Name> {
-  claim every name: Name { result.has(name) == leads(revision, group, name) }
-
-  candidates = eligible(revision, group, genus_above(revision, group))
-  prove every name: Name { candidates.has(name) == is_eligible(revision, group, name) }
-  priority.front_runners(candidates)
-}
-
-// The names that a choice of `chosen` is about. Beside those on offer, it replaces the choice of
-// any that it lost to before.
-pub fn answered_by(revision: Revision, group: Group, chosen: Name) -> List<Name> {
-  claim every name: Name {
-    result.has(name)
-      == (leads(revision, group, name)
-        or (is_eligible(revision, group, name)
-          and priority.has_lost_to(chosen, name, revision.choices)))
-  }
-
-  leaders = front_runners(revision, group)
-  candidates = eligible(revision, group, genus_above(revision, group))
-  prove every name: Name { candidates.has(name) == is_eligible(revision, group, name) }
-  candidates.filter(it => leaders.has(it) or priority.has_lost_to(chosen, it, revision.choices))
-}
-
 // A name with the same epithet that has won another species of the same genus.
 pub fn namesake(revision: Revision, group: Group, winner: Name) -> Name? {
   revision.names.first_where(rival => {

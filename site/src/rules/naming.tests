@@ -77,7 +77,7 @@ test "a choice settles a tie, and still holds when the two names meet again" {
   var it = lumped(lanternworts(), "Lund 204", "Pardoe 51")
   expect species(it, "Lund 204") == "Velmora serrata or Velmora dentata"
   tied = [named(it, "Velmora serrata").id, named(it, "Velmora dentata").id]
-  it.settle_tie(tied[1], tied)
+  it.choose(tied[1], tied)
   expect species(it, "Lund 204") == "Velmora dentata Pardoe, 1843"
   it = split(it, ["Lund 204"])
   expect species(it, "Lund 204") == "Velmora serrata Lund, 1843"

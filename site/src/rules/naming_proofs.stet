@@ -8,6 +8,7 @@ import ./naming {
 import ./priority { Choice }
 import ./revision { Revision }
 import ./specimens { Group }
+import ./ties
 
 pub proof fn no_two_groups_share_a_name(revision: Revision, one: Group, other: Group) {
   claim if outcome(revision, one) is :named(a) and outcome(revision, other) is :named(b) {
@@ -105,15 +106,15 @@ pub fn a_choice_settles_its_tie(revision: Revision, group: Group, chosen: Name) 
   :tied(offered) = outcome(revision, group) else return true
   if not offered.has(chosen) { return true }
 
-  answered = naming.answered_by(revision, group, chosen)
+  answer = ties.answer(revision, group, chosen)
   var settled = copy revision
-  settled.settle_tie(chosen.id, answered.map(name => name.id))
-  prove every name in answered { is_eligible(revision, group, name) }
-  prove every name in answered {
+  answer.record_in(edit settled)
+  prove every name in answer.among { is_eligible(revision, group, name) }
+  prove every name in answer.among {
     revision.names.has(name) and name.is_genus() == (group is :genus(_))
   }
 
-  proof ids_tell_names_apart(revision, answered)
+  proof ids_tell_names_apart(revision, answer.among)
   proof choices_leave_the_leaders(revision, settled, group)
   prove wins(settled, group, chosen)
   outcome(settled, group).winner() == chosen
@@ -123,7 +124,7 @@ pub fn a_choice_settles_its_tie(revision: Revision, group: Group, chosen: Name) 
 pub fn reopening_asks_again(revision: Revision, group: Group, one: Name, other: Name) -> Bool {
   claim result
 
-  leaders = naming.front_runners(revision, group)
+  leaders = ties.leaders(revision, group)
   if one == other or not leaders.has(one) or not leaders.has(other) { return true }
 
   var reopened = copy revision

@@ -547,21 +547,22 @@ pub fn Revision.remove_name(edit self, id: NameId) {
   @choices.retain(choice => not choice.is_about(id))
 }
 
-// Records that the botanist prefers `chosen` to each of the other names in a tie.
-pub fn Revision.settle_tie(edit self, chosen: NameId, tied: [NameId]) {
+// Records that the botanist prefers `chosen` to each of the others. To settle a tie, `ties.answer`
+// says which names those have to be.
+pub fn Revision.choose(edit self, chosen: NameId, among: [NameId]) {
   claim @names == old @names and @specimens == old @specimens
 
   // It adds those choices, drops any that say the opposite, and leaves the rest.
   claim every choice: Choice {
     @choices.has(choice)
-      == if choice.chosen == chosen and tied.has(choice.over) {
+      == if choice.chosen == chosen and among.has(choice.over) {
         choice.over != chosen
       } else {
-        (old @choices).has(choice) and not (choice.over == chosen and tied.has(choice.chosen))
+        (old @choices).has(choice) and not (choice.over == chosen and among.has(choice.chosen))
       }
   }
 
-  for over in tied {
+  for over in among {
     if over == chosen { continue }
     @reopen_tie([chosen, over])
     @choices.push(Choice { chosen, over })

@@ -131,17 +131,17 @@ test "a type can't be removed while its name is there" {
 test "a second choice on a tie replaces the first, and leaves other ties alone" {
   var revision = Revision()
   (a, b, c) = (NameId(1), NameId(2), NameId(3))
-  revision.settle_tie(a, [a, c])
-  revision.settle_tie(a, [a, b])
-  revision.settle_tie(b, [a, b])
+  revision.choose(a, [a, c])
+  revision.choose(a, [a, b])
+  revision.choose(b, [a, b])
   expect revision.choices == [Choice { chosen: a, over: c }, Choice { chosen: b, over: a }]
 }
 
 test "choosing a third name leaves the choice between the other two" {
   var revision = Revision()
   (a, b, c) = (NameId(1), NameId(2), NameId(3))
-  revision.settle_tie(a, [a, b])
-  revision.settle_tie(c, [a, b, c])
+  revision.choose(a, [a, b])
+  revision.choose(c, [a, b, c])
   expect revision.choices.size == 3 and revision.choices.has(Choice { chosen: a, over: b })
 }
 

@@ -6,10 +6,10 @@ import ./effects { Effect }
 import ./helpers { citation, genus_of, named, sheet_id, species_of }
 import ./model { PlainName, Rank, World }
 import ./moves { Load, Move, Target }
-import ./naming
 import ./revision { Revision }
 import ./specimens { Group }
 import ./taxa { Taxon }
+import ./ties
 import ./worlds { epithets, genus_words, random_name, random_world, revision_of }
 
 const steps_in_a_session = 8
@@ -95,9 +95,9 @@ fn Session.make_a_move(edit self) {
 
 // Settles a tie that's open, or reopens one that's settled.
 fn Session.answer_a_tie(edit self) {
-  ties = @world.groups().filter(((rank, sheet)) => @world.leaders(rank, sheet).size > 1)
-  if ties.is_empty() { return @make_a_move() }
-  (rank, sheet) = ties[@dice.below(ties.size)]
+  level_groups = @world.groups().filter(((rank, sheet)) => @world.leaders(rank, sheet).size > 1)
+  if level_groups.is_empty() { return @make_a_move() }
+  (rank, sheet) = level_groups[@dice.below(level_groups.size)]
   level = @world.leaders(rank, sheet).map(name => name.text())
   ids = level.map(text => named(@revision, text).id)
   if @world.winner(rank, sheet) is not none {
@@ -112,8 +112,8 @@ fn Session.answer_a_tie(edit self) {
   @world.choices.retain(((chosen, over)) => over != level[at] or not losers.has(chosen))
   for over in losers { @world.choices.push((level[at], over)) }
 
-  answered = naming.answered_by(@revision, @group(rank, sheet), named(@revision, level[at]))
-  @revision.settle_tie(ids[at], answered.map(name => name.id))
+  answer = ties.answer(@revision, @group(rank, sheet), named(@revision, level[at]))
+  answer.record_in(edit @revision)
 }
 
 // Enters a name, or if it's there already, corrects or deletes it.

@@ -38,7 +38,7 @@ test "tied names are unplaced until the botanist chooses" {
   expect fate(it, each("Velmora serrata", "Velmora dentata"))
     == "unplaced: waiting for you to settle a tie"
   tied = [named(it, "Velmora serrata").id, named(it, "Velmora dentata").id]
-  it.settle_tie(tied[0], tied)
+  it.choose(tied[0], tied)
   expect fate(it, "Velmora dentata") == "= Velmora serrata: lost the tie, by your choice"
 }
 
@@ -47,7 +47,7 @@ test "a name that was never offered in a tie isn't said to have lost it, or to b
   it.add_name(citation("Velmora verna", "1843-03"), sheet_id(it, "Okoro 96"))
   it.add_name(citation("Velmora tarda", "1843-09"), sheet_id(it, "Okoro 96"))
   tied = [named(it, "Velmora serrata").id, named(it, "Velmora verna").id]
-  it.settle_tie(tied[0], tied)
+  it.choose(tied[0], tied)
   expect fate(it, "Velmora tarda") == "= Velmora serrata: later than a name that lost the tie"
 }
 

@@ -74,7 +74,7 @@ pub fn revision_of(world: World) -> Revision {
 
   for (chosen, over) in world.choices {
     pair = [named(made, chosen).id, named(made, over).id]
-    made.settle_tie(pair[0], pair)
+    made.choose(pair[0], pair)
   }
 
   made
