@@ -1,6 +1,7 @@
 // Tables as a spreadsheet reads and writes them.
 import csv { ColumnFormat, Separator }
 import unicode
+import ./splitting { RawRow, byte_order_mark }
 import ./texts { is_blank }
 
 pub type Heading = label | locality | folder | species | name | author | date | type | standing
@@ -20,17 +21,8 @@ pub type Unreadable =
   | too_many_tabs(row: Int)
   | malformed(line: Int, csv.ErrorKind)
 
-// Without it, Excel doesn't take the file for UTF-8.
-const byte_order_mark = "\u{feff}"
-
 // Tabs come first, so that a table of one column isn't split at the commas in its cells.
 const separators: List<Separator> = ['\t', ';', ',']
-
-const cell_ends = ascii_set("\t\r\n")
-const spaces = ascii_set(" ")
-
-// A spreadsheet puts a cell such as 51°30'26"N on the clipboard as it is, with no quotes round it.
-const leniency = csv.Leniency { quotes: :allow_stray, trim_around_quotes: true }
 
 pub fn Unreadable.message(self) -> Text {
   match self {
@@ -54,103 +46,60 @@ pub fn Row.cell(self, heading: Heading) -> Str { @cells.get(heading) else "" }
 
 pub fn read(text: Str) -> Table {
   separator = separator_in(text)
-  all_lines = lines_in(prepared(text, separator), separator) catch error {
+  all_rows = splitting.rows(text, separator) catch error {
     fail Unreadable.malformed(error.line, error.kind)
   }
 
-  lines = all_lines.filter(line => line.is_filled())
-  top = lines.first() else fail Unreadable.no_subject
+  top = all_rows.first() else fail Unreadable.no_subject
   subject = subject_of(top.cells) else fail Unreadable.no_subject
-  var columns = Map<Heading, Int>(), ignored = List<Text>()
-  for at, title in top.cells {
-    if heading_of(title, subject) is some(heading) {
-      if columns.has(heading) { fail Unreadable.repeated(heading) }
-      columns[heading] = at
-    } else if not is_blank(title) {
+  columns = columns_of(top.cells, subject)
+  body = all_rows[1..].filter(it => it.is_filled())
+  check_widths(body, top.cells.size, separator)
+  Table {
+    subject,
+    rows: body.map(it => by_heading(it, columns)),
+    ignored: ignored_columns(top.cells, subject, body),
+
+    // Even a blank row is named, since it may be two ditto marks with a line break between them.
+    multiline_rows: all_rows.filter(it => it.has_line_break()).map(it => it.number),
+  }
+}
+
+// Where each heading that's read is.
+fn columns_of(titles: [Text], subject: Subject) -> Map<Heading, Int> {
+  var columns = Map<Heading, Int>()
+  for at, title in titles {
+    heading = heading_of(title, subject) else continue
+    if columns.has(heading) { fail Unreadable.repeated(heading) }
+    columns[heading] = at
+  }
+
+  columns
+}
+
+fn ignored_columns(titles: [Text], subject: Subject, body: [RawRow]) -> List<Text> {
+  var ignored = List<Text>()
+  for at, title in titles {
+    if heading_of(title, subject) is not none { continue }
+    if not is_blank(title) {
       ignored.push(unicode.trim(title))
-    } else if lines.any(line => not is_blank(line.cell(at))) {
+    } else if body.any(row => not is_blank(row.cell(at))) {
       ignored.push("column {at + 1} (no heading)")
     }
   }
 
-  rows = lines[1..].map(line => {
-    number = line.number - top.number + 1
-    if line.cells.find_last_where(it => not is_blank(it)) is some(last) and last >= top.cells.size {
-      fail if separator == '\t' { Unreadable.too_many_tabs(number) } else { :too_wide(number) }
-    }
-
-    Row { number, cells: Map.of(columns.keys(), it => (it, unmarked(line.cell(columns[it])))) }
-  })
-
-  // Even a blank row is named, since it may be two ditto marks with a line break between them.
-  multiline_rows = all_lines
-    .filter(line => line.number >= top.number and line.has_line_break())
-    .map(line => line.number - top.number + 1)
-  Table { subject, rows, ignored, multiline_rows }
+  ignored
 }
 
-data Line { number: Int, cells: List<Text> }
-
-// A row may leave off its last cells.
-fn Line.cell(self, at: Int) -> Str { @cells.get(at) else "" }
-
-fn Line.is_filled(self) -> Bool { not @cells.all(it => is_blank(it)) }
-
-fn Line.has_line_break(self) -> Bool { @cells.any(it => it.has('\n') or it.has('\r')) }
-
-// All the rows, or only as far as the first that isn't blank.
-fn lines_in(text: Str, separator: Separator, only_to_top: Bool = false) -> List<Line> {
-  repaired = csv.repair(text, separator, leniency)
-  var reader = csv.reader(repaired, separator), lines = List<Line>()
-  while reader.next() {
-    lines.push(Line { number: reader.row_number, cells: reader.row })
-    if only_to_top and lines[lines.size - 1].is_filled() { break }
-  }
-
-  lines
+fn check_widths(body: [RawRow], column_count: Int, separator: Separator) {
+  row = body.first_where(it => it.width() > column_count) else return
+  fail if separator == '\t' { Unreadable.too_many_tabs(row.number) } else { :too_wide(row.number) }
 }
 
-fn titles_in(text: Str, separator: Separator) -> List<Text> {
-  lines = lines_in(text, separator, only_to_top: true) catch _ { return [] }
-  lines.last()?.cells else []
-}
-
-// Lone quotes are only kept where tabs separate the cells, which they don't in a single column.
-fn prepared(text: Str, separator: Separator) -> Text {
-  if separator != '\t' { return text }
-  kept = with_lone_quotes_kept(text)
-  if titles_in(kept, separator).size > 1 { kept } else { text }
-}
-
-// A quote that isn't closed before the next tab is an ordinary character, such as a ditto mark.
-// Each cell that begins with one is put in quotes, so that it's read as it was typed.
-fn with_lone_quotes_kept(text: Str) -> Text {
-  var kept = ""
-  for stretch in text.trim_prefix(byte_order_mark).split_inclusive('\t') {
-    var rest = stretch
-    while not rest.is_empty() {
-      quoted = quoted_size(rest)
-      from = quoted else 0
-      end = from + (rest.bytes[from..].find_in(cell_ends) else rest.size - from)
-      cell = rest[..end]
-      kept += if quoted is none { "\"{cell.replace(`"`, `""`)}\"" } else { cell }
-
-      next = min(end + 1, rest.size)
-      kept += rest[end..next]
-      rest = rest[next..]
-    }
-  }
-
-  kept
-}
-
-// How far the quotes reach that open this text, which is 0 if none do, and none if they never
-// close.
-fn quoted_size(text: Str) -> Int? {
-  var rest = text.trim_start_chars(spaces).strip_prefix(`"`) else return 0
-  loop {
-    after = try rest.cut('"').1
-    rest = after.strip_prefix(`"`) else return text.size - after.size
+fn by_heading(row: RawRow, columns: Map<Heading, Int>) -> Row {
+  Row {
+    number: row.number,
+    cells: Map.of(columns.keys(), it => (it, unmarked(row.cell(columns[it])))),
   }
 }
 
@@ -162,7 +111,7 @@ fn separator_in(text: Str) -> Separator {
 
 // How many columns would be read, if the cells were split at this separator.
 fn headings_found(text: Str, separator: Separator) -> Int {
-  titles = titles_in(prepared(text, separator), separator)
+  titles = splitting.top_cells(text, separator)
   subject = subject_of(titles) else return 0
   titles.count(title => heading_of(title, subject) is not none)
 }
@@ -191,5 +140,7 @@ pub fn write(headings: [Text], rows: [List<Text>]) -> Text {
   var writer = csv.Writer.for_people(',', formats)
   writer.write_row(headings)
   for row in rows { writer.write_row(row) }
+
+  // Without the mark, Excel doesn't take the file for UTF-8.
   byte_order_mark + writer.take_text()
 }
