@@ -1,21 +1,19 @@
 // The dialog in which a name is entered or corrected.
 import locale
 import ./desk
-import ./record_dialog { RecordDialog }
-import ./rules/drafts { Mistake, NameDraft }
+import ./record_dialog { RecordDialog, record_form }
+import ./rules/drafts { NameDraft }
 import ./rules/names { Name, Standing }
 import ./rules/premises
-import ./rules/revision { Refusal }
 import ./rules/taxa { Taxon }
 import ./suggesting { SuggestingField }
 
-var is_open = false
+live form = record_form<Name>()
 var draft = NameDraft {}
-var original: Name? = none
-var problem: Text? = none
 
 pub fn enter(start: NameDraft) {
-  (@is_open, @draft, @original, @problem) = (true, start, none, none)
+  @draft = start
+  @form.open(none)
 }
 
 pub fn enter_for(taxon: Taxon) {
@@ -24,13 +22,13 @@ pub fn enter_for(taxon: Taxon) {
 }
 
 pub fn correct(name: Name) {
-  enter(NameDraft.of_name(desk.revision, name))
-  @original = name
+  @draft = NameDraft.of_name(desk.revision, name)
+  @form.open(name)
 }
 
 fn save() {
   citation = @draft.citation()
-  if copy @original is some(name) {
+  if copy @form.original is some(name) {
     desk.change(
       "Edit {name.spelling.text()}",
       premises.of_correction(desk.revision, name, citation.spelling),
@@ -44,42 +42,19 @@ fn save() {
       it => it.add_name(citation, specimen.id),
     )
   }
-
-  @is_open = false
 }
 
-fn submit() {
-  save() catch error {
-    @problem = match error {
-      Mistake(mistake) => mistake.message
-      Refusal(refusal) => refusal.message()
-    }
-  }
-}
-
-fn delete() {
-  name = copy @original else return
-  desk.change(
-    "Delete {name.spelling.text()}",
-    :names([name]),
-    it => it.remove_name(name.id),
-  ) catch refusal {
-    @problem = refusal.message()
-    return
-  }
-
-  @is_open = false
+fn delete(name: Name) {
+  desk.change("Delete {name.spelling.text()}", :names([name]), it => it.remove_name(name.id))
 }
 
 pub view NameForm() {
-  if not @is_open { return }
+  if not @form.is_open { return }
   <RecordDialog
-    title={if @original is none { "Enter a name" } else { "Edit a name" }}
-    problem={@problem}
-    can_delete={@original is not none}
-    on.save={submit()}
-    on.delete={delete()}
-    on.close={@is_open = false}
+    form={@form}
+    title={if @form.original is none { "Enter a name" } else { "Edit a name" }}
+    on.save={@form.attempt(() => save())}
+    on.delete={@form.attempt(() => delete(value))}
   >
     <Fields/>
   </RecordDialog>
@@ -93,7 +68,7 @@ table explained(standing: Standing) -> Str {
 
 // How many species' names would follow if the form were saved as it is.
 fn respelled_count() -> Int {
-  name = @original else return 0
+  name = @form.original else return 0
   now = @draft.parsed_spelling() else return 0
   desk.revision.followers(name.spelling, now).size
 }
@@ -115,7 +90,7 @@ view Fields() {
     <label>"Author" <input value={edit @draft.author}/></label>
     <label>"Date" <input placeholder="1843 or 1843-05-21" value={edit @draft.date}/></label>
   </div>
-  if @original is none {
+  if @form.original is none {
     <SuggestingField
       label="Type specimen"
       hint="The name is tied to this sheet for good."

@@ -1,28 +1,27 @@
 // The dialog in which a specimen is added or corrected.
 import ./desk
 import ./plant { Plant }
-import ./record_dialog { RecordDialog }
-import ./rules/drafts { Mistake }
+import ./record_dialog { RecordDialog, record_form }
+import ./rules/drafts
 import ./rules/folders
-import ./rules/revision { Refusal }
 import ./rules/specimens { Flower, Leaf, Sheet, Specimen }
 import ./suggesting { SuggestingField }
 
-var is_open = false
+live form = record_form<Specimen>()
 var draft = Sheet { label: "" }
-var original: Specimen? = none
-var problem: Text? = none
 
 pub fn add() {
-  (@is_open, @draft, @original, @problem) = (true, Sheet { label: "" }, none, none)
+  @draft = Sheet { label: "" }
+  @form.open(none)
 }
 
 pub fn correct(specimen: Specimen) {
-  (@is_open, @draft, @original, @problem) = (true, specimen.sheet, specimen, none)
+  @draft = specimen.sheet
+  @form.open(specimen)
 }
 
 fn save() {
-  if copy @original is some(specimen) {
+  if copy @form.original is some(specimen) {
     sheet = drafts.corrected(specimen.sheet, @draft, desk.revision)
     desk.change(
       "Edit {sheet.label}",
@@ -33,42 +32,23 @@ fn save() {
     sheet = drafts.tidied(@draft, desk.revision)
     desk.change("Add {sheet.label} to Unsorted", :nothing, it => { _ = it.add_specimen(sheet) })
   }
-
-  @is_open = false
 }
 
-fn submit() {
-  save() catch error {
-    @problem = match error {
-      Mistake(mistake) => mistake.message
-      Refusal(refusal) => refusal.message()
-    }
-  }
-}
-
-fn delete() {
-  specimen = copy @original else return
+fn delete(specimen: Specimen) {
   desk.change(
     "Delete {specimen.sheet.label}",
     :specimen(specimen),
     it => it.remove_specimen(specimen.id),
-  ) catch refusal {
-    @problem = refusal.message()
-    return
-  }
-
-  @is_open = false
+  )
 }
 
 pub view SpecimenForm() {
-  if not @is_open { return }
+  if not @form.is_open { return }
   <RecordDialog
-    title={if @original is none { "Add a specimen" } else { "Edit a specimen" }}
-    problem={@problem}
-    can_delete={@original is not none}
-    on.save={submit()}
-    on.delete={delete()}
-    on.close={@is_open = false}
+    form={@form}
+    title={if @form.original is none { "Add a specimen" } else { "Edit a specimen" }}
+    on.save={@form.attempt(() => save())}
+    on.delete={@form.attempt(() => delete(value))}
   >
     <label>
       "Collector and number" <input autofocus placeholder="Ashby 12" value={edit @draft.label}/>
@@ -100,7 +80,7 @@ view Looks() {
     </label>
     <div class="pressed">
       <Plant
-        seed={@original.map(it => Int(it.id)) else 0}
+        seed={@form.original.map(it => Int(it.id)) else 0}
         leaf={@draft.leaf}
         flower={@draft.flower}
       />
