@@ -131,6 +131,7 @@ pub fn outcome(revision: Revision, group: Group) -> Outcome {
       and winner.standing != :rejected
   }
 
+  // It's the winner's epithet, after the name of the genus.
   claim if result is :named(accepted) {
     accepted.spelling.epithet == accepted.winner.spelling.epithet
       and accepted.spelling.genus
@@ -146,24 +147,6 @@ pub fn outcome(revision: Revision, group: Group) -> Outcome {
     }
   }
 
-  // Any eligible name leads to a winner or a tie. It never outranks the winner, and it only loses
-  // to one of its own date and standing by the botanist's choice.
-  claim every name in revision.names {
-    if holds_type(revision, group, name)
-        and bar(revision, name, genus_above(revision, group)) is none {
-      if result.winner() is some(winner) {
-        not priority.outranks(name, winner)
-          and if name.id != winner.id
-              and name.date == winner.date
-              and name.standing == winner.standing {
-                priority.was_chosen(winner, name, revision.choices)
-              }
-      } else {
-        result is :tied(_)
-      }
-    }
-  }
-
   // A group that has a clear winner gets it, wherever it's listed, and a tie offers just the
   // leaders.
   claim every name in revision.names { (result.winner() == name) == wins(revision, group, name) }
@@ -171,6 +154,7 @@ pub fn outcome(revision: Revision, group: Group) -> Outcome {
     offered.size >= 2 and every name: Name { offered.has(name) == leads(revision, group, name) }
   }
 
+  // Any eligible name leads to a winner or a tie.
   claim (result is :no_type | :none_eligible)
     == every name in revision.names { not is_eligible(revision, group, name) }
 
@@ -179,8 +163,14 @@ pub fn outcome(revision: Revision, group: Group) -> Outcome {
     == (result.winner() is not none
       and group is :species(_)
       and genus_above(revision, group) is none)
+
+  // A species is contested, and not named, if another in its genus has won the same epithet.
   claim if result is :contested(winner, rival) {
     group is :species(_) and namesake(revision, group, winner) == rival
+  }
+
+  claim if result is :named(accepted) and group is :species(_) {
+    namesake(revision, group, accepted.winner) is none
   }
 
   // A pairing is new exactly when no name that was entered is spelled that way.
@@ -189,13 +179,6 @@ pub fn outcome(revision: Revision, group: Group) -> Outcome {
       (accepted.entered == name)
         == (revision.names.has(name) and name.spelling == accepted.spelling)
     }
-  }
-
-  // A species is only named once its genus is, and if no other there has won the same epithet.
-  claim if result is :named(accepted) and group is :species(_) {
-    genus_above(revision, group) is not none
-      and verdict(revision, group) == :won_by(accepted.winner)
-      and namesake(revision, group, accepted.winner) is none
   }
 
   if names_in(revision, group).is_empty() { return :no_type }

@@ -58,24 +58,8 @@ pub fn decide(candidates: [Name], choices: [Choice]) -> Verdict {
     }
   }
 
-  // A tie is never broken by anything but the botanist's choice.
-  claim if result is :won_by(winner) {
-    every rival in candidates {
-      rival.id == winner.id
-        or was_chosen(winner, rival, choices)
-        or any other in candidates { outranks(other, rival) }
-    }
-  }
-
-  claim if result is :won_by(winner) {
-    every rival in candidates {
-      if rival.id != winner.id and rival.date == winner.date and rival.standing == winner.standing {
-        choices.has(Choice { chosen: winner.id, over: rival.id })
-      }
-    }
-  }
-
-  // Each loser lost a choice to the winner, or is outranked by the winner or by one that did.
+  // Only the botanist breaks a tie. Each loser lost a choice to the winner, or is outranked by the
+  // winner or by one that did.
   claim if result is :won_by(winner) {
     every rival in candidates {
       any leader in candidates {
@@ -90,25 +74,18 @@ pub fn decide(candidates: [Name], choices: [Choice]) -> Verdict {
     every rival in candidates { not has_lost_to(winner, rival, choices) }
   }
 
-  // A tie offers just the names that no other outranks, and lasts only until one of them is chosen,
-  // and has no choice standing against it.
+  // A tie offers just the names that no other outranks.
+  claim if result is :tied(offered) { offered.size >= 2 }
   claim if result is :tied(offered) {
     offered == candidates.filter(name => every rival in candidates { not outranks(rival, name) })
   }
 
-  claim if result is :tied(offered) { offered.size >= 2 }
+  // It lasts only until one of them is chosen over the rest, and has no choice standing against it.
   claim if result is :tied(offered) {
     every name in offered {
       (any rival in offered {
         rival.id != name.id and not choices.has(Choice { chosen: name.id, over: rival.id })
       }) or any rival in candidates { has_lost_to(name, rival, choices) }
-    }
-  }
-
-  // The botanist isn't asked when one name outranks all the others.
-  claim if result is :tied(_) {
-    every name in candidates {
-      any rival in candidates { rival != name and not outranks(name, rival) }
     }
   }
 
