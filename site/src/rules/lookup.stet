@@ -4,21 +4,11 @@ import ./specimens { Specimen }
 import ./texts { is_missing, label_key, read_alike }
 
 pub fn by_label(among: [Specimen], typed: Str) -> read Specimen? {
-  claim if result is some(found) { among.has(found) }
-
   label = unicode.trim(typed)
-
-  // An old save may have two labels that read alike, and each is found by its own spelling.
-  at = among.find_where(it => it.sheet.label.equals_no_case_ascii(label))
-    else try among.find_where(it => read_alike(it.sheet.label, label))
-
-  // It may also have a label with nothing to see. Only that very text finds it, and not every
-  // missing label, though they all read alike.
-  if among[at].sheet.label != label and is_missing(label) { return none }
-  among[at]
+  best_match(among, label, it => read_alike(it.sheet.label, label))
 }
 
-// Gives `by_label` just the sheets that read alike, so that it's quick enough for every row of a
+// Has the sheets grouped by how their labels read, so that it's quick enough for every row of a
 // table.
 pub type LabelIndex { alike: Map<Text, List<Specimen>> }
 
@@ -31,5 +21,18 @@ pub fn LabelIndex.new(among: [Specimen]) -> LabelIndex {
 }
 
 pub fn LabelIndex.find(self, typed: Str) -> Specimen? {
-  by_label(try @alike.get(label_key(unicode.trim(typed))), typed)
+  label = unicode.trim(typed)
+  best_match(try @alike.get(label_key(label)), label, _ => true)
+}
+
+// The rule for both. `is_alike` says whether a sheet's label reads like this one.
+fn best_match(among: [Specimen], label: Str, is_alike: fn(Specimen) -> Bool) -> read Specimen? {
+  // An old save may have two labels that read alike, and each is found by its own spelling.
+  at = among.find_where(it => it.sheet.label.equals_no_case_ascii(label))
+    else try among.find_where(is_alike)
+
+  // It may also have a label with nothing to see. Only that very text finds it, and not every
+  // missing label, though they all read alike.
+  if among[at].sheet.label != label and is_missing(label) { return none }
+  among[at]
 }
