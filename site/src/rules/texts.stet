@@ -41,7 +41,7 @@ pub fn read_alike(one: Str, other: Str) -> Bool {
 
 // What labels that read alike have in common. It's slow, so to compare many labels, keep their
 // keys.
-pub fn label_key(label: Str) -> Text { words_key(visible(label.lower_ascii())) }
+pub fn label_key(label: Str) -> Text { visible_key(label.lower_ascii()) }
 
 // Labels with the same key are on the same folder, so compare these and never the labels.
 pub type FolderKey = distinct Text
@@ -58,11 +58,13 @@ pub fn single_spaced(text: Str) -> Text { unicode.words(text).join(" ") }
 // It's the same whatever the capitals and the spacing, and however an accent was typed.
 fn words_key(text: Str) -> Text { unicode.name_key(single_spaced(text)) }
 
-fn visible(text: Str) -> Text {
+// The same, with its invisible characters left out. Proofs about labels are much quicker while
+// `label_key` is this one call.
+fn visible_key(text: Str) -> Text {
   var kept = ""
   for letter in text.chars {
     if not unicode.is_default_ignorable(letter) { kept.push_char(letter) }
   }
 
-  kept
+  words_key(kept)
 }
