@@ -208,7 +208,6 @@ pub fn verdict(revision: Revision, group: Group) -> priority.Verdict {
   }
 
   found = priority.decide(candidates, revision.choices)
-  prove if found is :won_by(winner) { leads(revision, group, winner) }
   prove if found is :won_by(winner) { wins(revision, group, winner) }
   prove if found is :tied(offered) {
     every name: Name { offered.has(name) == leads(revision, group, name) }

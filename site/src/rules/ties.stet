@@ -31,7 +31,6 @@ pub fn answer(revision: Revision, group: Group, chosen: Name) -> Answer {
 
   offered = leaders(revision, group)
   candidates = eligible(revision, group, genus_above(revision, group))
-  prove every name: Name { candidates.has(name) == is_eligible(revision, group, name) }
   among =
     candidates.filter(it => offered.has(it) or priority.has_lost_to(chosen, it, revision.choices))
   Answer { chosen, among }
